@@ -1,0 +1,138 @@
+// A job, and the rules for one minute of flying it. The forecast, the flight and the check on a
+// contract's route all come from `step`.
+import json { Json }
+import ./craft { Burn, Craft }
+import ./sky { Body, Orbit, Time, minutes_per_day, yard }
+import ./tug { Mass, Tug }
+
+// The grapple catches anything that's this near and this slow, and so does the Yard's dock.
+pub const reach = 100.0            // km
+pub const max_catch_speed = 0.010  // km/s
+
+pub const max_derelicts = 3
+
+// Minutes since the tug left the Yard. The longest jobs take a fifth of this.
+pub type Minute = Int where 0 <= it <= 100 * minutes_per_day
+
+pub data Derelict { name: Text, mass: Mass, orbit: Orbit }
+pub Derelict is Json
+
+type Derelicts = List<Derelict> where 1 <= it.size <= max_derelicts
+
+// The tug leaves the Yard at `start` with `fuel` in its tank. The client pays a bonus if it passes
+// through the sphere of the moon `flyby`.
+pub data Job {
+  start: Time,
+  deadline: Minute,
+  tug: Tug,
+  fuel: Mass,
+  derelicts: Derelicts,
+  flyby: Body? = none,
+}
+
+pub Job is Json
+
+pub type Status = under_way | delivered | crashed | overdue
+
+// Everything about the tug at the start of a minute, before any burn that's planned for it.
+pub data State {
+  craft: Craft,
+  fuel: Mass,
+  in_tow: [Bool; max_derelicts] = [false; max_derelicts],
+  has_flown_by: Bool = false,
+  has_run_dry: Bool = false,  // A burn was cut short.
+  status: Status = :under_way,
+}
+
+pub fn Job.launch(self) -> State { State { craft: Craft.on(yard, @start), fuel: @fuel } }
+
+// The mass that a burn has to move.
+pub fn Job.mass(self, state: State) -> Size {
+  claim result >= @tug.dry_mass() + state.fuel
+
+  var mass = Int(@tug.dry_mass()) + state.fuel
+  for index, derelict in @derelicts {
+    if state.in_tow[index] { mass += derelict.mass }
+  }
+
+  mass
+}
+
+// The strongest burn that the fuel on board would pay for.
+pub fn Job.strength_left(self, state: State) -> Size {
+  @tug.engine.strength_from(state.fuel, @mass(state))
+}
+
+pub fn Job.has_all_in_tow(self, state: State) -> Bool {
+  state.in_tow[..@derelicts.size].all(is_in_tow => is_in_tow)
+}
+
+pub fn is_alongside(craft: Craft, orbit: Orbit) -> Bool {
+  claim if result {
+    craft.offset_from(orbit).position.length() <= reach
+      and craft.offset_from(orbit).velocity.length() <= max_catch_speed
+  }
+
+  // This saves solving the orbit in most minutes.
+  distance = craft.motion.position.length()
+  if craft.body != orbit.body or distance < orbit.low() - reach or distance > orbit.high() + reach {
+    return false
+  }
+
+  offset = craft.offset_from(orbit)
+  offset.position.length() <= reach and offset.velocity.length() <= max_catch_speed
+}
+
+// If there isn't enough fuel, the burn goes as far as the fuel does.
+fn Job.fire(self, state: State, burn: Burn) -> State {
+  cost = @tug.engine.fuel_for(burn.size(), @mass(state))
+  if cost <= state.fuel {
+    return State { ..state, craft: state.craft.after_burn(burn), fuel: state.fuel - cost }
+  }
+
+  share = F64(@strength_left(state)) / F64(burn.size())
+  State { ..state, craft: state.craft.after_burn(burn, share), fuel: 0, has_run_dry: true }
+}
+
+// Fires the burn that's planned for `minute`, if there is one, and flies to the next minute.
+pub fn Job.step(self, state: State, minute: Int, burn: Burn?) -> State {
+  // Fuel never comes from nowhere, coasting takes none, and a burn takes some.
+  claim result.fuel <= state.fuel
+  claim if burn is none { result.fuel == state.fuel }
+  claim if burn is some(planned) and planned != Burn {} and state.fuel > 0 {
+    result.fuel < state.fuel
+  }
+
+  // Unless the tug has crashed, it tows what it had and whatever it's now alongside.
+  claim if result.status != :crashed {
+    every index, derelict in @derelicts {
+      result.in_tow[index] == (state.in_tow[index] or is_alongside(result.craft, derelict.orbit))
+    }
+  }
+
+  claim if result.status == :delivered {
+    is_alongside(result.craft, yard) and every index in 0..@derelicts.size { result.in_tow[index] }
+  }
+
+  claim if result.status == :under_way { minute + 1 < @deadline }
+
+  var next = if burn is some(planned) { @fire(state, planned) } else { state }
+  (craft, has_crashed) = next.craft.coast()
+  next.craft = craft
+  if has_crashed { return State { ..next, status: :crashed } }
+
+  if @flyby == craft.body { next.has_flown_by = true }
+  for index, derelict in @derelicts {
+    if not next.in_tow[index] and is_alongside(craft, derelict.orbit) { next.in_tow[index] = true }
+  }
+
+  next.status = if @has_all_in_tow(next) and is_alongside(craft, yard) {
+    :delivered
+  } else if minute + 1 >= @deadline {
+    :overdue
+  } else {
+    :under_way
+  }
+
+  next
+}

@@ -1,0 +1,65 @@
+import vectors { vec2 }
+import ./sky { Motion }
+
+const derelict = Derelict {
+  name: "Relay 1",
+  mass: 4000,
+  orbit: Orbit { body: :ondra, radius: 8000 },
+}
+
+const job = Job { start: 0, deadline: 1000, tug: Tug {}, fuel: 1000, derelicts: [derelict] }
+
+// A tug beside the thing on this orbit: so many km ahead, and so many m/s faster.
+fn beside(orbit: Orbit, ahead: F64, faster: F64) -> State {
+  craft = Craft.on(orbit, 0)
+  offset = Motion { position: vec2(0.0, ahead), velocity: vec2(0.0, faster / 1000.0) }
+  State { craft: Craft { ..craft, motion: craft.motion + offset }, fuel: 1000 }
+}
+
+fn towing(state: State) -> State { State { ..state, in_tow: [true, false, false] } }
+
+test "a catch needs both position and speed" {
+  expect job.step(beside(derelict.orbit, 99.0, 9.0), 0, none).in_tow[0]
+  expect not job.step(beside(derelict.orbit, 101.0, 0.0), 0, none).in_tow[0]
+  expect not job.step(beside(derelict.orbit, 0.0, 11.0), 0, none).in_tow[0]
+}
+
+test "the Yard takes delivery only of every derelict, from a tug that has matched it" {
+  pair = Job { ..job, derelicts: [derelict, derelict] }
+  expect job.step(towing(job.launch()), 0, none).status == :delivered
+  expect job.step(job.launch(), 0, none).status == :under_way
+  expect pair.step(towing(job.launch()), 0, none).status == :under_way
+  expect job.step(towing(beside(yard, 0.0, 11.0)), 0, none).status == :under_way
+  expect job.step(towing(beside(yard, 101.0, 0.0)), 0, none).status == :under_way
+}
+
+test "a delivery at the deadline counts, and anything else then is overdue" {
+  expect job.step(towing(job.launch()), 999, none).status == :delivered
+  expect job.step(job.launch(), 998, none).status == :under_way
+  expect job.step(job.launch(), 999, none).status == :overdue
+}
+
+test "a derelict's mass makes the same burn dearer" {
+  burn = Burn { forward: 2000 }
+  expect job.step(job.launch(), 0, burn).fuel == 1000 - 345
+  expect job.step(towing(job.launch()), 0, burn).fuel == 1000 - 621
+}
+
+test "a burn stops when the fuel runs out" {
+  dry = job.step(job.launch(), 0, Burn { forward: 20_000 })
+  exact = job.step(job.launch(), 0, Burn { forward: job.strength_left(job.launch()) })
+  expect dry.fuel == 0 and dry.has_run_dry and not exact.has_run_dry
+  expect (dry.craft.motion - exact.craft.motion).velocity.length() < 1e-9
+  expect job.step(dry, 1, Burn { forward: 100 }).craft == job.step(dry, 1, none).craft
+}
+
+test "only the named moon counts as the flyby" {
+  at_pell = beside(Orbit { body: :pell, radius: 900 }, 0.0, 0.0)
+  expect Job { ..job, flyby: :pell }.step(at_pell, 0, none).has_flown_by
+  expect not Job { ..job, flyby: :brume }.step(at_pell, 0, none).has_flown_by
+  expect not job.step(at_pell, 0, none).has_flown_by
+}
+
+test "the ground ends the job" {
+  expect job.step(beside(Orbit { body: :pell, radius: 240 }, 0.0, 0.0), 0, none).status == :crashed
+}
