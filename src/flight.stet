@@ -1,0 +1,89 @@
+// A job being flown. There's one path, worked out from the plan to the job's very end. The part
+// after `now` is the forecast, and flying only moves `now` along it, so the two can't disagree.
+import ./craft { Burn }
+import ./job { Job, State }
+
+// The burns, by the minute at which each one fires.
+pub type Plan = Map<Int, Burn>
+
+// The path starts at the Yard, and each minute follows from the one before.
+pub spec fn follows_plan(job: Job, plan: Plan, path: [State]) -> Bool {
+  path.size > 0 and identical(path[0], job.launch()) and every minute in 0..path.size - 1 {
+    path[minute].status == :under_way
+      and identical(path[minute + 1], job.step(path[minute], minute, plan.get(minute)))
+  }
+}
+
+pub type Flight {
+  pub readonly job: Job,
+  pub readonly plan: Plan,
+  pub readonly path: Frozen<List<State>>,
+  pub readonly now: Size,
+}
+  claim @now < @path.size
+  claim follows_plan(@job, @plan, @path.value)
+
+  // The forecast goes on until the job is over, so no crash can lie beyond it.
+  claim @path.value[@path.size - 1].status != :under_way
+
+fn finish_path(job: Job, plan: Plan, take path: List<State>) -> List<State> {
+  proved require follows_plan(job, plan, path)
+
+  claim follows_plan(job, plan, result) and result[result.size - 1].status != :under_way
+  claim result.size >= path.size and identical(result[..path.size], path[..])
+
+  var longer = path
+  while longer[longer.size - 1].status == :under_way {
+    minute = longer.size - 1
+    longer.push(job.step(longer[minute], minute, plan.get(minute)))
+  }
+
+  longer
+}
+
+pub fn Flight.new(job: Job, plan: Plan = Map()) -> Flight {
+  claim identical(result.job, job) and identical(result.plan, plan) and result.now == 0
+
+  Flight { job, plan, path: Frozen.of(finish_path(job, plan, [job.launch()])), now: 0 }
+}
+
+// The minute at which the job ends, if the plan stays as it is.
+pub fn Flight.end(self) -> Size { @path.size - 1 }
+
+pub fn Flight.at(self, minute: Int) -> State { @path.value[minute] }
+pub fn Flight.state(self) -> State { @at(@now) }
+pub fn Flight.outcome(self) -> State { @at(@end()) }
+pub fn Flight.is_over(self) -> Bool { @now == @end() }
+
+pub fn Flight.fly(edit self, minutes: Size) {
+  claim @now == min(old @now + minutes, @end())
+  claim identical(self, Flight { ..old self, now: @now })
+
+  @now = min(@now + minutes, @end())
+}
+
+// Whether this plan has just the burns that have fired so far.
+pub fn Flight.shares_past_with(self, plan: Plan) -> Bool {
+  claim result == every minute in 0..@now { plan.get(minute) == @plan.get(minute) }
+
+  for minute in 0..@now {
+    if plan.get(minute) != @plan.get(minute) { return false }
+  }
+
+  true
+}
+
+pub fn Flight.replan(edit self, plan: Plan) {
+  require @shares_past_with(plan)
+
+  claim identical(@plan, plan) and identical(@job, old @job) and @now == old @now
+  claim every minute in 0..=@now { identical(@path.value[minute], (old @path.value)[minute]) }
+
+  path = finish_path(@job, plan, copy @path.value[..@now + 1])
+  self = Flight { job: @job, plan, path: Frozen.of(path), now: @now }
+}
+
+// The minutes of the burns that are still to fire, in order.
+pub fn Flight.burns_ahead(self) -> List<Int> {
+  @plan.keys().filter(minute => @now <= minute < @end()).sorted()
+}
