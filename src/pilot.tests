@@ -32,3 +32,31 @@ test "it collects two derelicts on ellipses in one trip" {
 test "it gives up on an orbit that's underground" {
   expect round_trip(0, [Orbit { body: :ondra, radius: 1000 }]) fails NoRoute {}
 }
+
+// The pilot's best trips, over twenty starting times, took 578, 877 and 1,053 m/s.
+test "it reaches a derelict around each moon, and comes home" {
+  start = each(0, 77_777)
+  expect 560 < round_trip(start, [Orbit { body: :pell, radius: 700 }]) < 620
+  expect 860 < round_trip(start, [Orbit { body: :brume, radius: 1500 }]) < 930
+  expect 1030 < round_trip(start, [Orbit { body: :tarn, radius: 1200 }]) < 1110
+}
+
+test "it gives up when another moon gets in the way" {
+  var pilot = Pilot.new(5000)
+  pilot.go_to(Orbit { body: :tarn, radius: 1200 })
+  expect pilot.go_to(yard) fails NoRoute {}
+  expect pilot.craft.body is :pell | :brume
+}
+
+test "a slingshot saves over 100 m/s on the direct route to the same derelict" {
+  (moon, radius, start) = each((Body.pell, 19_000.0, 0), (Body.brume, 43_000.0, 3571))
+  var pilot = Pilot.new(start)
+  orbit = pilot.slingshot(moon, radius)
+  expect F64(orbit.radius).is_near(radius, 500.0)
+  expect pilot.finish([orbit]) < round_trip(start, [orbit]) - 100
+}
+
+test "it gives up on going from one moon to another" {
+  orbits = [Orbit { body: :pell, radius: 700 }, Orbit { body: :tarn, radius: 1200 }]
+  expect round_trip(0, orbits) fails NoRoute {}
+}

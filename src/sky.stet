@@ -76,6 +76,13 @@ pub Orbit is Json
 // Home: where every job starts and ends.
 pub const yard = Orbit { body: planet, radius: 5000 }
 
+// The circle that passes this place at about this time: within half a minute's travel.
+pub fn Orbit.circle_through(body: Body, place: Vector, time: Int) -> Orbit? {
+  radius = try Radius.of(try place.length().round().to_int())
+  to_go = (-angle_of(place)).floor_mod(tau) / tau * body.period(F64(radius))
+  Orbit { body, radius, low_time: try Time.of(time + try to_go.round().to_int()) }
+}
+
 pub fn Orbit.period(self) -> F64 { @body.period(F64(@radius)) }
 pub fn Orbit.low(self) -> F64 { F64(@radius * (100 - @eccentricity)) / 100.0 }
 pub fn Orbit.high(self) -> F64 { F64(@radius * (100 + @eccentricity)) / 100.0 }
