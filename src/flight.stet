@@ -6,12 +6,18 @@ import ./job { Job, State }
 // The burns, by the minute at which each one fires.
 pub type Plan = Map<Int, Burn>
 
-// The path starts at the Yard, and each minute follows from the one before.
+// The path starts at the Yard, each minute follows from the one before, and it stops by the
+// deadline.
 pub spec fn follows_plan(job: Job, plan: Plan, path: [State]) -> Bool {
-  path.size > 0 and identical(path[0], job.launch()) and every minute in 0..path.size - 1 {
-    path[minute].status == :under_way
-      and identical(path[minute + 1], job.step(path[minute], minute, plan.get(minute)))
-  }
+  path.size > 0
+    and identical(path[0], job.launch())
+    and every minute in 0..path.size - 1 {
+      path[minute].status == :under_way
+        and identical(path[minute + 1], job.step(path[minute], minute, plan.get(minute)))
+    }
+    and every minute, state in path {
+      if state.status == :under_way { minute < job.deadline }
+    }
 }
 
 pub type Flight {
@@ -25,6 +31,10 @@ pub type Flight {
 
   // The forecast goes on until the job is over, so no crash can lie beyond it.
   claim @path.value[@path.size - 1].status != :under_way
+
+pub proof fn no_flight_outlasts_its_deadline(flight: Flight) {
+  claim flight.end() <= flight.job.deadline
+}
 
 fn finish_path(job: Job, plan: Plan, take path: List<State>) -> List<State> {
   proved require follows_plan(job, plan, path)

@@ -11,8 +11,8 @@ pub const max_catch_speed = 0.010  // km/s
 
 pub const max_derelicts = 3
 
-// Minutes since the tug left the Yard. The longest jobs take a fifth of this.
-pub type Minute = Int where 0 <= it <= 100 * minutes_per_day
+// In minutes after the tug leaves the Yard. The longest jobs take a fifth of this.
+pub type Deadline = Int where 1 <= it <= 100 * minutes_per_day
 
 pub data Derelict { name: Text, mass: Mass, orbit: Orbit }
 pub Derelict is Json
@@ -23,7 +23,7 @@ type Derelicts = List<Derelict> where 1 <= it.size <= max_derelicts
 // through the sphere of the moon `flyby`.
 pub data Job {
   start: Time,
-  deadline: Minute,
+  deadline: Deadline,
   tug: Tug,
   fuel: Mass,
   derelicts: Derelicts,
