@@ -27,7 +27,7 @@ test "a route has to meet the fuel budget, to the kilogram" {
 }
 
 test "the budget has to fit in the tank" {
-  expect not is_certified(Job { ..sample_job(), fuel: 1701 })
+  expect not is_certified(Job { ..sample_job(), fuel: 1401 })
 }
 
 test "towing counts" {

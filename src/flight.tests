@@ -3,7 +3,7 @@ import ./samples { crashing_plan, sample_job, sample_route }
 test "with no burns, the tug waits at the Yard until the deadline" {
   flight = Flight.new(sample_job())
   expect flight.end() == 3000 and flight.outcome().status == :overdue
-  expect flight.outcome().fuel == 1500
+  expect flight.outcome().fuel == 1400
 }
 
 test "two Hohmann transfers bring a derelict home" {
@@ -12,7 +12,7 @@ test "two Hohmann transfers bring a derelict home" {
   expect flight.outcome().status == :delivered
 
   // The same two burns cost more on the way back, though the tank is lighter.
-  expect flight.at(500).fuel - flight.outcome().fuel > 1500 - flight.at(500).fuel
+  expect flight.at(500).fuel - flight.outcome().fuel > 1400 - flight.at(500).fuel
 }
 
 test "a crash is in the forecast before the tug has moved" {

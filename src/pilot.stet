@@ -6,7 +6,7 @@ import ./search { Span }
 import ./sky { Body, Orbit, Time, Vector, minutes_per_day, planet, yard }
 import ./transfer
 
-pub type NoRoute {}
+pub data NoRoute {}
 
 // The least time between two burns, so that someone who watches the route can tell them apart.
 const pause = 20

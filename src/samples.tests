@@ -11,7 +11,7 @@ pub fn sample_job() -> Job {
     start: 0,
     deadline: 3000,
     tug: Tug {},
-    fuel: 1500,
+    fuel: 1400,
     derelicts: [Derelict { name: "Relay 7", mass: 1000, orbit }],
   }
 }

@@ -87,6 +87,14 @@ pub fn Orbit.period(self) -> F64 { @body.period(F64(@radius)) }
 pub fn Orbit.low(self) -> F64 { F64(@radius * (100 - @eccentricity)) / 100.0 }
 pub fn Orbit.high(self) -> F64 { F64(@radius * (100 + @eccentricity)) / 100.0 }
 
+// Whether the orbit clears the ground, and never crosses the edge of a moon's sphere.
+pub fn Orbit.is_stable(self) -> Bool {
+  if @low() <= @body.radius or @high() >= @body.sphere { return false }
+  @body != planet or moons.all(moon => {
+    @high() < moon.distance - moon.sphere or @low() > moon.distance + moon.sphere
+  })
+}
+
 // Where the thing on this orbit is, relative to the orbit's body.
 pub fn Orbit.motion_at(self, time: Int) -> Motion {
   eccentricity = F64(@eccentricity) / 100.0

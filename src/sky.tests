@@ -32,3 +32,9 @@ test "so is a body's" (body: Body, time: u32) {
   moved = body.motion_at(Int(time) + 1).position - body.motion_at(Int(time) - 1).position
   expect (moved / 120.0 - body.motion_at(time).velocity).length() < 0.001
 }
+
+test "an orbit isn't stable if it meets the ground or the edge of a sphere" {
+  expect yard.is_stable() and Orbit { body: planet, radius: 19_000 }.is_stable()
+  expect not Orbit { body: planet, radius: 10_000, eccentricity: 20 }.is_stable()
+  expect not Orbit { body: :pell, radius: each(250, 2200) }.is_stable()
+}

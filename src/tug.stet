@@ -15,10 +15,10 @@ pub table Engine | title: Str | exhaust: Int | price: Int {
 }
 
 pub table Tank | title: Str  | capacity: Mass | empty_mass: Mass | price: Int {
-  flask        | "Flask"     | 1700           | 0                | 0
-  barrel       | "Barrel"    | 3000           | 150              | 3000
-  cistern      | "Cistern"   | 5000           | 350              | 7000
-  reservoir    | "Reservoir" | 9000           | 700              | 12_000
+  flask        | "Flask"     | 1400           | 0                | 0
+  barrel       | "Barrel"    | 2200           | 150              | 2500
+  cistern      | "Cistern"   | 3400           | 350              | 6000
+  reservoir    | "Reservoir" | 5500           | 700              | 10_000
 }
 
 pub Engine is Json
