@@ -1,4 +1,6 @@
 // A job that the tests share, and a way to do it that was worked out by hand.
+import ./career { Books, Career }
+import ./contract { Contract, Pay }
 import ./craft { Burn }
 import ./job { Derelict, Job }
 import ./sky { Orbit }
@@ -27,3 +29,11 @@ pub fn sample_route() -> Map<Int, Burn> {
 
 // This one falls to the planet.
 pub fn crashing_plan() -> Map<Int, Burn> { Map.of_pairs([(60, Burn { forward: -5000 })]) }
+
+// A new career that has just signed for the sample job.
+pub fn sample_career() -> Career {
+  var career = Career.new(Books { seed: 1 })
+  pay = Pay { fee: 3000, bonus: 700 }
+  career.sign(Contract.certify(sample_job(), sample_route(), pay) else panic("it can be done"))
+  career
+}

@@ -1,0 +1,186 @@
+// The player's money, tug and current job.
+import json { Json }
+import ./board { Board }
+import ./contract { Contract, Credits }
+import ./flight { Flight, Plan }
+import ./sky { Time, minutes_per_day }
+import ./tug { Tug }
+
+pub const loan = 60_000
+const first_cash = 1000
+
+pub const credits_per_kg = 1
+
+// Each day costs a 500th of what's owed. It's charged on no more than the loan, so that a run of
+// bad luck can't snowball.
+const interest_days = 500
+
+pub const rescue_fee = 500
+pub const repair_fee = 2500
+
+type Count = Int where 0 <= it <= 1_000_000_000_000
+
+// Where a career stands between jobs.
+pub data Books {
+  seed: Int,
+  clock: Time = 0,
+  cash: Credits = first_cash,
+  debt: Credits = loan,
+  tug: Tug = Tug {},
+  deliveries: Count = 0,
+}
+
+pub Books is Json
+
+pub fn Books.worth(self) -> Int { @cash - @debt }
+
+pub fn Books.daily_interest(self) -> Credits { @interest(minutes_per_day) }
+
+fn Books.interest(self, minutes: Size) -> Credits {
+  (min(@debt, loan) * minutes).ceil_div(interest_days * minutes_per_day)
+}
+
+// What cash can't cover joins the debt.
+fn Books.add(edit self, amount: Int) {
+  claim @worth() == old @worth() + amount
+
+  balance = @cash + amount
+  (@cash, @debt) = (max(balance, 0), @debt + max(-balance, 0))
+}
+
+// A contract that the player has signed, and their flight of it.
+pub data Mission { contract: Contract, flight: Flight }
+
+// What a mission comes to, if it ends now.
+pub data Statement {
+  fee: Credits,
+  bonus: Credits,
+  fuel: Credits,
+  penalty: Credits,
+  interest: Credits,
+}
+
+pub fn Statement.total(self) -> Int { @fee + @bonus - @fuel - @penalty - @interest }
+
+pub fn Mission.is_delivered(self) -> Bool { @flight.state().status == :delivered }
+
+pub fn Mission.statement(self, books: Books) -> Statement {
+  claim result.fee == if @is_delivered() { @contract.pay.fee } else { 0 }
+  claim if not @is_delivered() { result.total() < 0 }
+
+  state = @flight.state()
+  is_paid = @is_delivered()
+  Statement {
+    fee: if is_paid { @contract.pay.fee } else { 0 },
+    bonus: if is_paid and state.has_flown_by { @contract.pay.bonus } else { 0 },
+    fuel: (@flight.job.fuel - state.fuel) * credits_per_kg,
+    penalty: match state.status {
+      :delivered => 0
+      :crashed => repair_fee
+      :overdue | :under_way => rescue_fee
+    },
+    interest: books.interest(@flight.now),
+  }
+}
+
+pub type Career { pub readonly books: Books, pub readonly mission: Mission? }
+  // The job being flown is the one that was certified, and it was certified for this tug.
+  claim if @mission is some(current) {
+    identical(current.flight.job, current.contract.job)
+      and current.contract.job.tug == @books.tug
+      and current.contract.job.start == @books.clock
+  }
+
+pub fn Career.new(books: Books) -> Career { Career { books, mission: none } }
+
+pub fn Career.board(self) -> Board {
+  claim every offer in result.offers { @can_sign(offer.contract) or @mission is not none }
+
+  board.post(@books.seed, @books.clock, @books.deliveries, @books.tug)
+}
+
+pub fn Career.can_sign(self, contract: Contract) -> Bool {
+  @mission is none and contract.job.tug == @books.tug and contract.job.start == @books.clock
+}
+
+pub fn Career.sign(edit self, contract: Contract) {
+  require @can_sign(contract)
+
+  claim @books == old @books
+
+  @mission = Mission { contract, flight: Flight.new(contract.job) }
+}
+
+pub fn Career.fly(edit self, minutes: Size) {
+  claim @books == old @books
+
+  edit current = @mission else panic("only a mission can be flown")
+  current.flight.fly(minutes)
+}
+
+pub fn Career.replan(edit self, plan: Plan) {
+  claim @books == old @books
+
+  edit current = @mission else panic("only a mission has a plan")
+
+  // allow(slow-guard): the check is cheaper than the forecast that follows it.
+  current.flight.replan(plan)
+}
+
+// Ends the mission where it is, and books its statement. One that's still under way is given up.
+pub fn Career.settle(edit self) {
+  claim @mission is none and @books.tug == old @books.tug
+  claim if old @mission is some(ended) {
+    @books.worth() == old @books.worth() + ended.statement(old @books).total()
+  }
+
+  ended = @mission.take() else panic("only a mission can be settled")
+  @books.add(ended.statement(@books).total())
+  @books.clock += ended.flight.now
+  if ended.is_delivered() { @books.deliveries += 1 }
+}
+
+// Lets a day go by, which brings other offers.
+pub fn Career.wait_a_day(edit self) {
+  require @mission is none
+
+  claim @books.worth() == old @books.worth() - (old @books).daily_interest()
+
+  @books.add(-@books.daily_interest())
+  @books.clock += minutes_per_day
+}
+
+pub fn Career.repay(edit self, most: Credits) {
+  claim @books.worth() == old @books.worth()
+  claim old @books.debt - @books.debt == min(most, min(old @books.cash, old @books.debt))
+
+  amount = min(most, min(@books.cash, @books.debt))
+  @books.cash -= amount
+  @books.debt -= amount
+}
+
+pub type Part = engine | tank
+pub type Refusal = has_the_best | too_dear
+
+// The tug with the next better part, and that part's price.
+pub fn upgrade(tug: Tug, part: Part) -> (Tug, Credits)? {
+  match part {
+    :engine => tug.engine.next().map(engine => (Tug { ..tug, engine }, engine.price))
+    :tank => tug.tank.next().map(tank => (Tug { ..tug, tank }, tank.price))
+  }
+}
+
+pub fn Career.buy(edit self, part: Part) {
+  require @mission is none
+
+  claim if fails { @books == old @books }
+  claim if upgrade(old @books.tug, part) is some((tug, price)) and price <= old @books.cash {
+    succeeds and @books == Books { ..old @books, tug, cash: old @books.cash - price }
+  } else {
+    fails
+  }
+
+  (tug, price) = upgrade(@books.tug, part) else fail Refusal.has_the_best
+  if price > @books.cash { fail Refusal.too_dear }
+  @books = Books { ..@books, tug, cash: @books.cash - price }
+}

@@ -1,0 +1,71 @@
+import ./samples { crashing_plan, sample_career, sample_route }
+
+// Flies a plan for this long, and settles up.
+fn settled(plan: Plan, minutes: Size) -> (Statement, Books) {
+  var career = sample_career()
+  career.replan(plan)
+  career.fly(minutes)
+  statement = (career.mission else panic("it's signed")).statement(career.books)
+  career.settle()
+  (statement, career.books)
+}
+
+test "a delivery pays the fee, less fuel and interest" {
+  (statement, books) = settled(sample_route(), 9999)
+  expect statement == Statement { fee: 3000, bonus: 0, fuel: 1185, penalty: 0, interest: 89 }
+  expect books == Books { seed: 1, clock: 1059, cash: 2726, debt: 60_000, deliveries: 1 }
+}
+
+test "a plan that would deliver earns nothing until it's flown" {
+  (statement, books) = settled(sample_route(), 0)
+  expect statement.total() == -rescue_fee and books.deliveries == 0
+}
+
+test "missing the deadline costs the rescue and the interest" {
+  (statement, books) = settled(Map(), 9999)
+  expect statement == Statement { fee: 0, bonus: 0, fuel: 0, penalty: 500, interest: 250 }
+  expect books == Books { seed: 1, clock: 3000, cash: 250 }
+}
+
+test "a bill that cash can't cover joins the debt" {
+  (statement, books) = settled(crashing_plan(), 9999)
+  expect statement.penalty == repair_fee
+  expect books.cash == 0 and books.debt == 60_000 - 1000 - statement.total()
+}
+
+test "a flyby's bonus is paid on delivery" {
+  var career = Career.new(Books { seed: 1, deliveries: 4, tug: Tug { tank: :cistern } })
+  offer = career.board().offers.first_where(each => each.kind == :pell_slingshot)
+    else panic("it isn't offered")
+  career.sign(offer.contract)
+  career.replan(offer.contract.route)
+  career.fly(offer.contract.demonstration().end() - 1)
+  expect career.mission.map(current => current.statement(career.books).bonus) == 0
+  career.fly(1)
+  expect career.mission.map(current => current.statement(career.books).bonus) == 4000
+}
+
+test "interest follows the debt, up to the size of the loan" {
+  expect Books { seed: 0, debt: 0 }.daily_interest() == 0
+  expect Books { seed: 0, debt: 30_000 }.daily_interest() == 60
+  expect Books { seed: 0, debt: 900_000 }.daily_interest() == 120
+}
+
+test "parts are bought with cash, and make the old offers void" {
+  var career = Career.new(Books { seed: 1, cash: 6499 })
+  offered = career.board().offers[0].contract
+  career.buy(:tank)
+  expect career.books.tug.tank == :barrel and career.books.cash == 3999
+  expect career.buy(:engine) fails :too_dear
+  expect not career.can_sign(offered)
+
+  career = Career.new(Books { seed: 1, cash: 99_999, tug: Tug { engine: :comet } })
+  expect career.buy(:engine) fails :has_the_best
+}
+
+test "a day's wait brings other derelicts" {
+  var career = Career.new(Books { seed: 1 })
+  before = career.board().offers[0].contract.job.derelicts
+  career.wait_a_day()
+  expect career.board().offers[0].contract.job.derelicts != before and career.books.cash == 880
+}
