@@ -1,0 +1,33 @@
+import ./craft { Burn }
+import ./samples { sample_career, sample_route }
+
+test "a career between jobs reads back" (books: Books) {
+  expect decode(encode(Career.new(books))) == Career.new(books)
+}
+
+test "a flight reads back, down to the last bit of its path" (minute: u8, burn: Burn, flown: u16) {
+  var career = sample_career(), plan = sample_route()
+  plan[minute] = burn
+  career.replan(plan)
+  career.fly(flown)
+  expect decode(encode(career)) == career
+}
+
+test "a job that couldn't be signed or flown is refused" {
+  (from, to) =
+    each((`"fuel":1400`, `"fuel":900`), (`"clock":0`, `"clock":1`), (`"now":0`, `"now":3001`))
+  expect decode(encode(sample_career()).replace(from, to)) fails ImpossibleMission {}
+}
+
+test "a file with a field from a later version is refused, so that saving can't drop it" {
+  expect decode(encode(sample_career()).replace(`"seed"`, `"crew":2,"seed"`)) fails json.Error {
+    ..,
+  }
+}
+
+test "a damaged file is refused or read, and never panics" (position: u16, digit: u8) {
+  var bytes = encode(sample_career()).into_bytes()
+  bytes[Int(position) % bytes.size] = '0' + digit % 10
+  read = decode(bytes) catch _ { return }
+  expect decode(encode(read)) == read
+}
