@@ -159,5 +159,7 @@ pub fn Craft.circling_burn(self) -> Burn? {
   @burn_for(along * @body.speed(distance, distance) - @motion.velocity)
 }
 
-// The burn that gives the craft the velocity of the thing on this orbit.
-pub fn Craft.matching_burn(self, orbit: Orbit) -> Burn? { @burn_for(-@offset_from(orbit).velocity) }
+// The burn that gives the craft another's velocity.
+pub fn Craft.matching_burn(self, other: Craft) -> Burn? {
+  @burn_for(other.seen_from(@body).velocity - @motion.velocity)
+}

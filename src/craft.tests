@@ -51,7 +51,7 @@ test "a burn's size is rounded up" {
 test "a matching burn leaves no difference in speed" (time: u16) {
   other = Orbit { body: :pell, radius: 700 }
   craft = Craft.on(sky.yard, time)
-  burn = craft.matching_burn(other) else panic("no burn")
+  burn = craft.matching_burn(Craft.on(other, time)) else panic("no burn")
   expect craft.after_burn(burn).offset_from(other).velocity.length() < 0.0001
 }
 

@@ -78,7 +78,7 @@ fn Pilot.meet(edit self, target: Orbit, leaving: Span, arriving: Span) {
 }
 
 fn Pilot.come_alongside(edit self, target: Orbit) {
-  @fire(@craft.matching_burn(target))
+  @fire(@craft.matching_burn(Craft.on(target, @craft.time)))
   if not job.is_alongside(@craft, target) { fail NoRoute {} }
 }
 
