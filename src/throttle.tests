@@ -1,0 +1,51 @@
+import ./craft { Burn }
+import ./samples { crashing_plan, sample_job, sample_route }
+
+// Lets time run until it stops, and returns the minute.
+fn Throttle.run(edit self, edit flight: Flight) -> Int {
+  while @is_running() { flight.fly(@beat(flight)) }
+  flight.now
+}
+
+fn at_warp(warp: Warp) -> Throttle { Throttle { warp } }
+
+test "a finished plan is flown to delivery, at any speed" {
+  var flight = Flight.new(sample_job(), sample_route()), throttle = at_warp(each(Warp.all))
+  forecast = flight.outcome()
+  throttle.start(flight, 100)
+  expect throttle.run(edit flight) == 1059 and flight.state() == forecast
+}
+
+test "an unfinished plan stops after its last burn, at the cursor, and before the deadline" {
+  var flight = Flight.new(sample_job(), Map.of_pairs([(60, Burn {}), (499, Burn {})]))
+  var throttle = at_warp(each(Warp.all))
+  for stop in [500, 777, 2940, 3000] {
+    throttle.start(flight, 777)
+    expect throttle.run(edit flight) == stop
+  }
+}
+
+test "time doesn't run toward a crash until the player says yes, each time" {
+  var flight = Flight.new(sample_job(), crashing_plan()), throttle = Throttle.new()
+  throttle.say_yes()
+  throttle.start(flight, 0)
+  expect throttle.mode is :asking(_) and throttle.beat(flight) == 0
+  throttle.say_yes()
+  expect throttle.run(edit flight) == 61
+  throttle.start(flight, 0)
+  expect throttle.mode is :asking(_)
+}
+
+test "time stops if a crash appears while it's running" {
+  var throttle = Throttle.new()
+  throttle.start(Flight.new(sample_job()), 0)
+  expect throttle.beat(Flight.new(sample_job(), crashing_plan())) == 0 and not throttle.is_running()
+}
+
+test "the speed stops at both ends of its range" {
+  var throttle = Throttle.new()
+  for _ in 0..9 { throttle.shift(1) }
+  expect throttle.warp == :fastest
+  for _ in 0..9 { throttle.shift(-1) }
+  expect throttle.warp == :crawl
+}
