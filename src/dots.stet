@@ -89,6 +89,12 @@ pub fn Picture.mark(edit self, place: Vector, symbol: Str, label: Str, style: St
   }
 }
 
+// Writes text that's centered on a place, if there's room.
+pub fn Picture.caption(edit self, place: Vector, text: Str, style: Style) {
+  (x, y) = @locate(place) else return
+  _ = @write(x / 2 - text.char_count() / 2, y / 4, text, style)
+}
+
 // Returns false if the text doesn't fit, or would cover other text.
 pub fn Picture.write(edit self, column: Int, row: Int, text: Str, style: Style) -> Bool {
   end = column + text.char_count()
