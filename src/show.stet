@@ -1,6 +1,6 @@
 // How quantities are written and colored, everywhere on the screen.
 import extra/tui { Color, Style }
-import ./sky { Body, minutes_per_day }
+import ./sky { Body, Orbit, minutes_per_day }
 
 pub const plain = Style {}
 pub const faint = Style { dim: true }
@@ -27,6 +27,13 @@ pub fn km(distance: F64) -> Text { "{number(distance)} km" }
 pub fn speed(km_per_second: F64) -> Text { "{number(km_per_second * 1000.0)} m/s" }
 pub fn kg(mass: Int) -> Text { "{mass.with_commas()} kg" }
 pub fn credits(amount: Int) -> Text { "{amount.with_commas()} cr" }
+
+// The body, and the heights above it.
+pub fn orbit(orbit: Orbit) -> Text {
+  (low, high) = (orbit.low() - orbit.body.radius, orbit.high() - orbit.body.radius)
+  heights = if orbit.eccentricity == 0 { km(low) } else { "{number(low)} to {km(high)}" }
+  "{orbit.body.title} {heights}"
+}
 
 // In m/s, without the unit.
 pub fn strength(tenths: Int) -> Text { (F64(tenths) / 10.0).to_fixed(1) }

@@ -1,0 +1,199 @@
+// The readings beside the map, and the line of advice below it. Times count from leaving the Yard,
+// and heights from the ground.
+import extra/tui { Run, Style }
+import ./craft { Craft }
+import ./flight { Flight }
+import ./forecast { Mark, Target }
+import ./job { max_catch_speed, reach }
+import ./show { caution, danger, faint, good, heading, plain }
+import ./sky { planet, yard }
+
+pub const width = 31
+
+const gauge_cells = 14
+
+fn line(text: Str, style: Style = plain) -> Run { Run { text, style } }
+
+// One run for each row. The list of events is cut to fit, but always has the flight's end.
+pub fn readings(flight: Flight, cursor: Int, target: Target, rows: Int) -> List<Run> {
+  sections = [fuel(flight), at_cursor(flight, cursor), closest(flight, cursor, target)]
+  gap: List<Run> = if rows >= 24 { [line("")] } else { [] }
+  top = sections.flat_map(section => section + gap) + [line("AHEAD", heading)]
+  top + events(flight, cursor, max(rows - top.size, 1))
+}
+
+// Solid cells are fuel that the plan leaves, and shaded ones are fuel that it burns.
+fn fuel(flight: Flight) -> List<Run> {
+  (now, end) = (flight.state(), flight.outcome())
+  budget = max(flight.job.fuel, 1)
+  (held, spare) =
+    ((now.fuel * gauge_cells).ceil_div(budget), (end.fuel * gauge_cells).ceil_div(budget))
+  gauge = "█".repeat(spare) + "▒".repeat(held - spare) + "·".repeat(gauge_cells - held)
+  left = if end.has_run_dry {
+    line(" the plan runs out", danger)
+  } else {
+    line(" leaves {show.kg(end.fuel)}, {flight.job.strength_left(end) / 10} m/s")
+  }
+
+  [line("FUEL {gauge} {show.kg(now.fuel)}", heading), left]
+}
+
+fn orbit_text(craft: Craft) -> Text {
+  conic = craft.conic()
+  low = show.number(conic.low - craft.body.radius)
+  if conic.high is some(high) and high <= craft.body.sphere {
+    "orbit {low} to {show.km(high - craft.body.radius)}"
+  } else {
+    "passes at {low} km"
+  }
+}
+
+fn at_cursor(flight: Flight, cursor: Int) -> List<Run> {
+  state = flight.at(cursor)
+  burn = if cursor < flight.end() { flight.plan.get(cursor) } else { none }
+  craft = if burn is not none { flight.at(cursor + 1).craft } else { state.craft }
+  way = if craft.is_clockwise() { ", backward" } else { "" }
+  [
+    line("CURSOR {show.duration(cursor)}, {show.kg(flight.job.mass(state))}", heading),
+    line(" {state.craft.body.title} {show.km(state.craft.altitude())}{way}"),
+    line(" {orbit_text(craft)}"),
+    if burn is some(planned) {
+      line(
+        " ◆ fwd {show.strength(planned.forward)} out {show.strength(planned.outward)} m/s",
+        caution,
+      )
+    } else {
+      line(" no burn here", faint)
+    },
+  ]
+}
+
+fn describe(flight: Flight, target: Target) -> Text {
+  match target {
+    :derelict(index) => show.orbit(flight.job.derelicts[index].orbit)
+    :home => show.orbit(yard)
+    :moon(moon) => "{planet.title} {show.km(moon.distance - planet.radius)}"
+  }
+}
+
+fn closest(flight: Flight, cursor: Int, target: Target) -> List<Run> {
+  approach = forecast.closest_approach(flight, target, cursor)
+  is_near = approach.distance <= reach
+  is_slow = approach.speed <= max_catch_speed
+  along =
+    "{show.number(approach.ahead.abs())} {if approach.ahead < 0.0 { "behind" } else { "ahead" }}"
+  across =
+    "{show.number(approach.above.abs())} {if approach.above < 0.0 { "below" } else { "above" }}"
+  [
+    line("TARGET {target.title(flight.job)}", heading),
+    line(" {describe(flight, target)}"),
+    line(
+      " × {show.km(approach.distance)} at {show.duration(approach.minute)}",
+      if is_near { good } else { plain },
+    ),
+    line("   {along}, {across}"),
+    line(
+      "   passing at {show.speed(approach.speed)}",
+      if is_near and is_slow { good } else { plain },
+    ),
+  ]
+}
+
+fn event_line(flight: Flight, mark: Mark) -> Run {
+  (text, style) = match mark.event {
+    :burn(burn) => if flight.at(mark.minute + 1).has_run_dry {
+      ("burn, out of fuel", danger)
+    } else {
+      ("burn {show.strength(burn.size())} m/s", plain)
+    }
+    :enter(moon) => ("reach {moon.title}", Style { color: show.body_color(moon) })
+    :leave(moon) => ("leave {moon.title}", Style { color: show.body_color(moon) })
+    :grapple(index) => ("catch {flight.job.derelicts[index].name}", good)
+    :end(:delivered) => ("deliver", good)
+    :end(:crashed) => ("CRASH into {flight.outcome().craft.body.title}", danger)
+    :end(_) => ("deadline", faint)
+  }
+
+  line("{show.duration(mark.minute).pad_start(9)} {text}", style)
+}
+
+// Scrolls to keep the cursor's event in sight.
+fn events(flight: Flight, cursor: Int, rows: Int) -> List<Run> {
+  marks = forecast.marks(flight)
+  before_end = marks[..marks.size - 1]
+  room = min(rows - 1, before_end.size)
+  first =
+    (before_end.count(mark => mark.minute < cursor) - room / 2).clamp(0, before_end.size - room)
+  (before_end[first..first + room] + marks.last_items(1)).map(mark => {
+    run = event_line(flight, mark)
+    Run { ..run, style: Style { ..run.style, underline: mark.minute == cursor } }
+  })
+}
+
+// The most pressing thing to know about the plan, or else a hint at what to do next.
+pub fn advice(flight: Flight, cursor: Int, target: Target) -> Run {
+  end = flight.outcome()
+  when = show.duration(flight.end())
+  if end.status == :crashed {
+    return line("CRASH into {end.craft.body.title} at {when}!", danger)
+  }
+
+  if end.status == :delivered {
+    return line(
+      "This plan delivers at {when}, with {show.kg(end.fuel)} to spare. Space flies it.",
+      good,
+    )
+  }
+
+  if flight.state().fuel == 0 {
+    return line("The tank is empty. Press g to give up.", danger)
+  }
+
+  if end.has_run_dry {
+    return line("The fuel runs out partway through this plan.", danger)
+  }
+
+  line(hint(flight, cursor, target), Style { color: :cyan })
+}
+
+fn hint(flight: Flight, cursor: Int, target: Target) -> Text {
+  name = target.title(flight.job)
+  approach = forecast.closest_approach(flight, target, cursor)
+  craft = flight.at(cursor).craft
+  goal = if target is :moon(moon) { moon } else { target.at(flight.job, craft.time).body }
+  if target is :derelict(index) and flight.outcome().in_tow[index] {
+    return "This plan catches {name}. Press ] to move past the catch, and plan on."
+  }
+
+  if not target is :moon(_) and approach.distance <= reach {
+    return if forecast.approach(flight, target, cursor).distance <= reach {
+      "{name} is in reach. Press m to match its speed."
+    } else {
+      "That's within reach. Press c to go to the closest approach."
+    }
+  }
+
+  if craft.body != goal {
+    if goal == planet {
+      return "To leave {craft.body.title}, burn forward with w. Slide it with , and . to aim."
+    }
+
+    is_bound_there =
+      forecast.marks(flight).any(mark => mark.minute > cursor and mark.event == :enter(goal))
+    if is_bound_there {
+      return "The path reaches {goal.title}. Press ] to go there, and v to look closer."
+    }
+
+    return "Stretch the path out to {goal.title} with w, and slide the burn with , and ."
+  }
+
+  if goal != planet and craft.period() is none and not flight.plan.has(cursor) {
+    return "To stay at {goal.title}, press ] for the low point, and brake with s or o."
+  }
+
+  if flight.plan.has(cursor) {
+    "Touch the target's orbit with w or s. Slide with , . to get × under 100 km."
+  } else {
+    "Press w to raise the far side of the orbit, or s to lower it."
+  }
+}
