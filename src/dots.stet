@@ -83,10 +83,11 @@ pub fn Picture.mark(edit self, place: Vector, symbol: Str, label: Str, style: St
   (column, row) = (x / 2, y / 4)
   _ = @write(column, row, symbol, style)
   if label.is_empty() { return }
-  (right, left) = (column + 2, column - 1 - label.char_count())
-  for (at, down) in [(right, 0), (left, 0), (right - 1, 1), (left + 1, -1)] {
-    if @write(at, row + down, label, style) { return }
-  }
+  width = label.char_count()
+  _ = @write(column + 1, row, " {label}", style)
+    or @write(column - 1 - width, row, "{label} ", style)
+    or @write(column + 1, row + 1, label, style)
+    or @write(column - width, row - 1, label, style)
 }
 
 // Writes text that's centered on a place, if there's room.

@@ -1,0 +1,194 @@
+// The screen for flying, and its keys. The same cockpit flies a mission and replays a route.
+import extra/term_ui as ui
+import extra/tui { Run, Style }
+import ./camera { Camera }
+import ./chart
+import ./flight { Flight, Plan }
+import ./instruments
+import ./planner { Edit, Planner, Refusal, Step }
+import ./show { caution, danger, faint, heading }
+import ./throttle { Throttle }
+
+pub type Cockpit {
+  pub readonly planner: Planner,
+  pub readonly throttle: Throttle = Throttle.new(),
+  camera: Camera = Camera.new(),
+  // Why the last key did nothing.
+  refusal: Refusal? = none,
+}
+
+pub fn Cockpit.new(flight: Flight) -> Cockpit {
+  var fresh = Planner.new()
+  fresh.follow(flight)
+  Cockpit { planner: fresh }
+}
+
+// What the cockpit wants done to the flight. After a `fly`, call `follow`.
+pub type Request = fly(Size) | replan(Plan)
+
+pub fn Cockpit.follow(edit self, flight: Flight) { @planner.follow(flight) }
+pub fn Cockpit.pause(edit self) { @throttle.pause() }
+
+pub fn Cockpit.toggle_time(edit self, flight: Flight) {
+  if @throttle.is_running() { @throttle.pause() } else { @throttle.start(flight, @planner.cursor) }
+}
+
+// Draws everything but the rows of keys.
+pub fn Cockpit.draw(self, flight: Flight, title: Str) {
+  (cursor, target) = (@planner.cursor, @planner.target(flight))
+  @top_bar(flight, title)
+  ui.row(height: :fill, gap: 1, () => {
+    ui.canvas((edit frame) => {
+      chart.draw(edit frame, flight, cursor, target, @camera.shot(flight, cursor, target))
+    })
+
+    ui.canvas(width: :fixed(instruments.width), (edit frame) => {
+      for row, run in instruments.readings(flight, cursor, target, frame.rows) {
+        frame.put(0, row, run.text, run.style)
+      }
+    })
+  })
+}
+
+fn Cockpit.top_bar(self, flight: Flight, title: Str) {
+  time = if @throttle.is_running() {
+    "▶ {@throttle.warp.title}"
+  } else {
+    "paused ({@throttle.warp.title})"
+  }
+
+  left = show.duration(flight.job.deadline - flight.now)
+  bar = Style { reverse: true }
+  ui.canvas(height: :fixed(1), (edit frame) => {
+    frame.put(0, 0, " {title}".pad_end(frame.columns), Style { ..bar, bold: true })
+    clock = " {time}   now {show.duration(flight.now)}   due in {left} "
+    frame.put(frame.columns - clock.char_count(), 0, clock, bar)
+  })
+}
+
+pub fn Cockpit.draw_advice(self, flight: Flight) {
+  run = if @refusal is some(refusal) {
+    Run { text: refusal.message, style: caution }
+  } else {
+    instruments.advice(flight, @planner.cursor, @planner.target(flight))
+  }
+
+  ui.label(run.text, style: run.style)
+}
+
+fn is_typed(keys: Str) -> Bool { keys.chars.any(key => ui.is_pressed(:char(key))) }
+
+// Handles the keys that look around and run time.
+pub fn Cockpit.watch(edit self, flight: Flight) -> Request? {
+  ui.intercept_keys(_ => {
+    @refusal = none
+    false
+  })
+
+  @look(flight)
+  if is_typed(" ") { @toggle_time(flight) }
+  if is_typed(">") { @throttle.shift(1) }
+  if is_typed("<") { @throttle.shift(-1) }
+  if @throttle.mode is :asking(_) { @ask_about_crash(flight) }
+  if @throttle.is_running() and ui.every("time", @throttle.warp.beat) {
+    return :fly(@throttle.beat(flight))
+  }
+
+  none
+}
+
+fn Cockpit.look(edit self, flight: Flight) {
+  (cursor, target) = (@planner.cursor, @planner.target(flight))
+  if is_typed("+=") or ui.is_pressed(:up) { @camera.zoom_out(-1, flight, cursor, target) }
+  if is_typed("-") or ui.is_pressed(:down) { @camera.zoom_out(1, flight, cursor, target) }
+  if is_typed("v") { @camera.next_focus() }
+  if is_typed("z") { @camera = Camera.new() }
+  if is_typed("t") { @planner.next_target(flight) }
+  if is_typed("1") { @planner.step = Step.fine }
+  if is_typed("2") { @planner.step = Step.medium }
+  if is_typed("3") { @planner.step = Step.coarse }
+
+  if ui.is_pressed(:left) { @planner.move(flight, -1) }
+  if ui.is_pressed(:right) { @planner.move(flight, 1) }
+  if is_typed("[") { @planner.jump(flight, -1) }
+  if is_typed("]") { @planner.jump(flight, 1) }
+  if is_typed("c") { @planner.go_to_closest_approach(flight) }
+  if ui.is_pressed(:tab) { @planner.next_burn(flight) }
+  if @planner.cursor != cursor { @throttle.pause() }
+}
+
+fn Cockpit.ask_about_crash(edit self, flight: Flight) {
+  ui.dialog("crash", "Crash ahead", () => {
+    body = flight.outcome().craft.body.title
+    ui.label("This path hits {body} in {show.duration(flight.end() - flight.now)}.", style: danger)
+    ui.label("Fly it anyway?")
+    if ui.is_pressed(:char('y'), help: "fly") { @throttle.say_yes() }
+    if ui.is_pressed(:char('n'), help: "keep planning") or ui.is_pressed(:escape) {
+      @throttle.pause()
+    }
+
+    ui.key_help()
+  })
+}
+
+const edit_keys: List<(Char, Edit)> = [
+  ('b', :place),
+  ('w', :push(1, 0)),
+  ('s', :push(-1, 0)),
+  ('d', :push(0, 1)),
+  ('a', :push(0, -1)),
+  (',', :slide(-1)),
+  ('.', :slide(1)),
+  ('m', :match_target),
+  ('o', :circle),
+  ('x', :remove),
+]
+
+// Handles the keys that change the plan. Each stops time, so that the player sees the new path
+// before the tug takes it.
+pub fn Cockpit.plan(edit self, flight: Flight) -> Request? {
+  plan = @edited_plan(flight) catch refusal {
+    @refusal = refusal
+    return none
+  }
+
+  if plan is not none { @throttle.pause() }
+  :replan(try plan)
+}
+
+fn Cockpit.edited_plan(edit self, flight: Flight) -> Plan? {
+  for (key, change) in edit_keys {
+    if ui.is_pressed(:char(key)) { return @planner.apply(flight, change) }
+  }
+
+  if is_typed("u") { @planner.undo() } else { none }
+}
+
+// Draws a row of keys, each with what it does.
+pub fn key_row(keys: [(Str, Str)]) {
+  runs = keys.flat_map(((key, action)) => [
+    Run { text: key, style: heading },
+    Run { text: " {action}  ", style: faint },
+  ])
+  ui.canvas(height: :fixed(1), (edit frame) => frame.put_row(0, 0, runs))
+}
+
+pub fn Cockpit.draw_planning_keys(self) {
+  key_row([
+    ("w s", "forward"),
+    ("a d", "out"),
+    (", .", "slide"),
+    ("m", "match"),
+    ("x", "remove"),
+    ("1 2 3", "step: {@planner.step.title}"),
+  ])
+  key_row([
+    ("← → [ ]", "cursor"),
+    ("c", "closest"),
+    ("↑ ↓", "zoom"),
+    ("Space", "fly"),
+    ("< >", "speed"),
+    ("?", "help"),
+    ("q", "quit"),
+  ])
+}
