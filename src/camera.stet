@@ -38,6 +38,16 @@ fn target_reach(body: Body, job: Job, target: Target) -> F64 {
   if around == body { high } else if body == planet { around.distance + high } else { 0.0 }
 }
 
+// Takes in the Yard and all of a job's derelicts.
+pub fn overview(job: Job) -> Shot {
+  var reach = yard.high()
+  for index, _ in job.derelicts {
+    reach = max(reach, target_reach(planet, job, :derelict(index)))
+  }
+
+  Shot { body: planet, center: Vec2.zero(), reach: reach * 1.1 }
+}
+
 // How far from the body to look, to see the path from the cursor on, and the target's orbit.
 fn needed_reach(body: Body, flight: Flight, cursor: Int, target: Target) -> F64 {
   var reach = 0.0

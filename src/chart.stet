@@ -7,6 +7,7 @@ import ./craft { Craft }
 import ./dots { Picture }
 import ./flight { Flight }
 import ./forecast { Target }
+import ./job { Job, State }
 import ./show
 import ./sky { Body, Orbit, Vector, moons, planet, yard }
 
@@ -59,15 +60,15 @@ fn Chart.orbit(edit self, orbit: Orbit, is_target: Bool) {
   @ring(orbit.body, 3.0, color, anomaly => orbit.motion_at_anomaly(anomaly).position)
 }
 
-fn Chart.sky(edit self, flight: Flight, cursor: Int, target: Target) {
+fn Chart.sky(edit self, job: Job, state: State, target: Target) {
   for moon in moons {
     @ring(planet, 6.0, orbit_color, angle => sky.direction(angle) * moon.distance)
     @ring(moon, 5.0, show.body_color(moon), angle => sky.direction(angle) * moon.sphere)
   }
 
   @orbit(yard, target == :home)
-  for index, derelict in flight.job.derelicts {
-    if not flight.at(cursor).in_tow[index] { @orbit(derelict.orbit, target == :derelict(index)) }
+  for index, derelict in job.derelicts {
+    if not state.in_tow[index] { @orbit(derelict.orbit, target == :derelict(index)) }
   }
 }
 
@@ -147,12 +148,12 @@ fn Chart.plan_marks(edit self, flight: Flight, cursor: Int, target: Target) {
   }
 }
 
-fn Chart.names(edit self, flight: Flight, cursor: Int, target: Target) {
-  for each in forecast.targets(flight.job, flight.at(cursor)) {
+fn Chart.names(edit self, job: Job, state: State, target: Target) {
+  for each in forecast.targets(job, state) {
     style = if each == target { target_style } else { other_style }
-    craft = each.at(flight.job, @time)
+    craft = each.at(job, @time)
     match each {
-      :derelict(_) => @mark(craft, "■", each.title(flight.job), style)
+      :derelict(_) => @mark(craft, "■", each.title(job), style)
       :home => @mark(craft, "⌂", "Yard", style)
       :moon(_) => {}
     }
@@ -178,10 +179,20 @@ fn Chart.finish(edit self, edit frame: Frame) {
 pub fn draw(edit frame: Frame, flight: Flight, cursor: Int, target: Target, shot: Shot) {
   if frame.columns == 0 or frame.rows == 0 { return }
   var chart = Chart.new(frame, shot, flight.at(cursor).craft.time)
-  chart.sky(flight, cursor, target)
+  chart.sky(flight.job, flight.at(cursor), target)
   chart.bodies()
   chart.forecast(flight, cursor)
   chart.plan_marks(flight, cursor, target)
-  chart.names(flight, cursor, target)
+  chart.names(flight.job, flight.at(cursor), target)
+  chart.finish(edit frame)
+}
+
+// Shows where a job's derelicts are as it starts.
+pub fn draw_job(edit frame: Frame, job: Job) {
+  if frame.columns == 0 or frame.rows == 0 { return }
+  var chart = Chart.new(frame, camera.overview(job), job.start)
+  chart.sky(job, job.launch(), :derelict(0))
+  chart.bodies()
+  chart.names(job, job.launch(), :derelict(0))
   chart.finish(edit frame)
 }

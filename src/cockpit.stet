@@ -1,13 +1,14 @@
 // The screen for flying, and its keys. The same cockpit flies a mission and replays a route.
 import extra/term_ui as ui
-import extra/tui { Run, Style }
+import extra/tui { Run }
 import ./camera { Camera }
 import ./chart
 import ./flight { Flight, Plan }
 import ./instruments
 import ./planner { Edit, Planner, Refusal, Step }
-import ./show { caution, danger, faint, heading }
+import ./show { caution, danger }
 import ./throttle { Throttle }
+import ./widgets { is_typed, key_row }
 
 pub type Cockpit {
   pub readonly planner: Planner,
@@ -58,12 +59,7 @@ fn Cockpit.top_bar(self, flight: Flight, title: Str) {
   }
 
   left = show.duration(flight.job.deadline - flight.now)
-  bar = Style { reverse: true }
-  ui.canvas(height: :fixed(1), (edit frame) => {
-    frame.put(0, 0, " {title}".pad_end(frame.columns), Style { ..bar, bold: true })
-    clock = " {time}   now {show.duration(flight.now)}   due in {left} "
-    frame.put(frame.columns - clock.char_count(), 0, clock, bar)
-  })
+  widgets.bar(title, "{time}   now {show.duration(flight.now)}   due in {left}")
 }
 
 pub fn Cockpit.draw_advice(self, flight: Flight) {
@@ -75,8 +71,6 @@ pub fn Cockpit.draw_advice(self, flight: Flight) {
 
   ui.label(run.text, style: run.style)
 }
-
-fn is_typed(keys: Str) -> Bool { keys.chars.any(key => ui.is_pressed(:char(key))) }
 
 // Handles the keys that look around and run time.
 pub fn Cockpit.watch(edit self, flight: Flight) -> Request? {
@@ -162,15 +156,6 @@ fn Cockpit.edited_plan(edit self, flight: Flight) -> Plan? {
   }
 
   if is_typed("u") { @planner.undo() } else { none }
-}
-
-// Draws a row of keys, each with what it does.
-pub fn key_row(keys: [(Str, Str)]) {
-  runs = keys.flat_map(((key, action)) => [
-    Run { text: key, style: heading },
-    Run { text: " {action}  ", style: faint },
-  ])
-  ui.canvas(height: :fixed(1), (edit frame) => frame.put_row(0, 0, runs))
 }
 
 pub fn Cockpit.draw_planning_keys(self) {

@@ -153,7 +153,7 @@ pub fn advice(flight: Flight, cursor: Int, target: Target) -> Run {
     return line("The fuel runs out partway through this plan.", danger)
   }
 
-  line(hint(flight, cursor, target), Style { color: :cyan })
+  line(hint(flight, cursor, target), show.hint)
 }
 
 fn hint(flight: Flight, cursor: Int, target: Target) -> Text {

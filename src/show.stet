@@ -5,6 +5,7 @@ import ./sky { Body, Orbit, minutes_per_day }
 pub const plain = Style {}
 pub const faint = Style { dim: true }
 pub const heading = Style { bold: true }
+pub const hint = Style { color: :cyan }
 pub const good = Style { color: :green, bold: true }
 pub const caution = Style { color: :yellow, bold: true }
 pub const danger = Style { color: :red, bold: true }

@@ -1,0 +1,56 @@
+type Visit { career: Career, office: Office, session: ui.Session, signed: Contract? = none }
+
+fn visit(books: Books) -> Visit {
+  career = Career.new(books)
+  Visit { career, office: Office.new(career), session: ui.Session.new((80, 24)) }
+}
+
+// Returns the screen after these keys.
+fn Visit.press(edit self, keys: Str) -> Text {
+  @session.send_keys(keys)
+  frame = @session.render((edit provider) => with ui.View = edit provider {
+    if @office.run(edit @career) is some(contract) { @signed = contract }
+  })
+
+  frame.text()
+}
+
+test "the board lists the offers, and Enter signs the chosen one" {
+  var at = visit(Books { seed: 1 })
+  screen = at.press("\x1b[B")
+  second = at.office.board.offers[1].contract
+  for part in ["Above the Yard", "Below the Yard", "owed 60,000 cr", second.job.derelicts[0].name] {
+    expect screen.contains(part)
+  }
+
+  expect at.signed is none
+  _ = at.press("\r")
+  expect at.signed == second
+}
+
+test "a new part brings the jobs that were out of reach, certified for the new tug" {
+  var at = visit(Books { seed: 1, cash: 2500, deliveries: 4 })
+  expect at.press("").contains("you'd also be offered")
+  before = at.office.board.out_of_reach.size
+  expect at.press("e").contains("You don't have the cash for that engine")
+  expect at.press("t\r").contains("Tank: Barrel")
+  expect at.office.board.out_of_reach.size < before
+  expect at.signed is some(contract) and at.career.can_sign(contract)
+}
+
+test "the loan is repaid by the thousand, or with all the cash" {
+  var at = visit(Books { seed: 1, cash: 70_000 })
+  expect at.press("p").contains("cash 69,000 cr   owed 59,000 cr")
+  expect at.press("P").contains("cash 10,000 cr   the tug is yours")
+}
+
+test "waiting moves the calendar" {
+  var at = visit(Books { seed: 1 })
+  expect at.press("n").contains("day 2")
+}
+
+test "an empty board can't be signed" {
+  var at = visit(Books { seed: 1 })
+  at.office.board = Board {}
+  expect at.press("\r").contains("No route was found") and at.signed is none
+}

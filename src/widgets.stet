@@ -1,0 +1,24 @@
+// The pieces that every screen has.
+import extra/term_ui as ui
+import extra/tui { Run, Style }
+import ./show { faint, heading }
+
+// Whether any of these keys was pressed.
+pub fn is_typed(keys: Str) -> Bool { keys.chars.any(key => ui.is_pressed(:char(key))) }
+
+// The screen's top row.
+pub fn bar(title: Str, status: Str) {
+  ui.canvas(height: :fixed(1), (edit frame) => {
+    frame.put(0, 0, " {title}".pad_end(frame.columns), Style { reverse: true, bold: true })
+    frame.put(frame.columns - status.char_count() - 2, 0, " {status} ", Style { reverse: true })
+  })
+}
+
+// A row of keys, each with what it does.
+pub fn key_row(keys: [(Str, Str)]) {
+  runs = keys.flat_map(((key, action)) => [
+    Run { text: key, style: heading },
+    Run { text: " {action}  ", style: faint },
+  ])
+  ui.canvas(height: :fixed(1), (edit frame) => frame.put_row(0, 0, runs))
+}
