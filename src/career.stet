@@ -49,7 +49,9 @@ fn Books.add(edit self, amount: Int) {
 }
 
 // A contract that the player has signed, and their flight of it.
-pub data Mission { contract: Contract, flight: Flight }
+pub data Mission { contract: Contract, flight: Flight, is_given_up: Bool = false }
+
+pub fn Mission.is_over(self) -> Bool { @is_given_up or @flight.is_over() }
 
 // What a mission comes to, if it ends now.
 pub data Statement {
@@ -127,7 +129,14 @@ pub fn Career.replan(edit self, plan: Plan) {
   current.flight.replan(plan)
 }
 
-// Ends the mission where it is, and books its statement. One that's still under way is given up.
+pub fn Career.give_up(edit self) {
+  claim @books == old @books
+
+  edit current = @mission else panic("only a mission can be given up")
+  current.is_given_up = true
+}
+
+// Ends the mission where it is, and books its statement.
 pub fn Career.settle(edit self) {
   claim @mission is none and @books.tug == old @books.tug
   claim if old @mission is some(ended) {

@@ -6,7 +6,7 @@ import ./contract { Contract, Pay }
 import ./flight { Plan }
 import ./job { Job }
 
-data SavedMission { job: Job, route: Plan, pay: Pay, plan: Plan, now: Size }
+data SavedMission { job: Job, route: Plan, pay: Pay, plan: Plan, now: Size, is_given_up: Bool }
 data Saved { books: Books, mission: SavedMission? }
 Saved is Json { is_saved = true }
 
@@ -23,6 +23,7 @@ pub fn encode(career: Career) -> Text {
     pay: current.contract.pay,
     plan: current.flight.plan,
     now: current.flight.now,
+    is_given_up: current.is_given_up,
   })
 
   json.encode(Saved { books: career.books, mission }) + "\n"
@@ -38,6 +39,7 @@ pub fn decode(bytes: [u8]) -> Career {
     career.sign(signed)
     career.replan(mission.plan)
     career.fly(mission.now)
+    if mission.is_given_up { career.give_up() }
     if career.mission?.flight.now != mission.now { fail ImpossibleMission {} }
   }
 

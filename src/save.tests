@@ -10,6 +10,7 @@ test "a flight reads back, down to the last bit of its path" (minute: u8, burn: 
   plan[minute] = burn
   career.replan(plan)
   career.fly(flown)
+  if each(false, true) { career.give_up() }
   expect decode(encode(career)) == career
 }
 

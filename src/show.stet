@@ -1,5 +1,6 @@
 // How quantities are written and colored, everywhere on the screen.
 import extra/tui { Color, Style }
+import ./job { Job }
 import ./sky { Body, Orbit, minutes_per_day }
 
 pub const plain = Style {}
@@ -28,6 +29,8 @@ pub fn km(distance: F64) -> Text { "{number(distance)} km" }
 pub fn speed(km_per_second: F64) -> Text { "{number(km_per_second * 1000.0)} m/s" }
 pub fn kg(mass: Int) -> Text { "{mass.with_commas()} kg" }
 pub fn credits(amount: Int) -> Text { "{amount.with_commas()} cr" }
+
+pub fn names(job: Job) -> Text { job.derelicts.map(derelict => derelict.name).join(", ") }
 
 // The body, and the heights above it.
 pub fn orbit(orbit: Orbit) -> Text {

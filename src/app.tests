@@ -1,0 +1,71 @@
+import ./career { Books }
+import ./flight { Plan }
+import ./samples { crashing_plan, sample_career, sample_route }
+
+type Game { app: App, session: ui.Session }
+
+fn game(career: Career) -> Game {
+  Game { app: App.new(career), session: ui.Session.new((80, 24)) }
+}
+
+fn game_with_plan(plan: Plan) -> Game {
+  var career = sample_career()
+  career.replan(plan)
+  game(career)
+}
+
+// Returns the screen after these keys.
+fn Game.press(edit self, keys: Str) -> Text {
+  @session.send_keys(keys)
+  frame = @session.render((edit provider) => with ui.View = edit provider { @app.run() })
+  frame.text()
+}
+
+// Presses keys that start time, and returns the screen once it has stopped.
+fn Game.fly(edit self, keys: Str) -> Text {
+  var screen = @press(keys)
+  while screen.contains("▶") {
+    @session.advance(50ms)
+    screen = @press("")
+  }
+
+  screen
+}
+
+test "signing leads to the cockpit" {
+  var playing = game(Career.new(Books { seed: 1 }))
+  expect playing.press("\r").contains("due in") and playing.app.career.mission is not none
+}
+
+test "a job is planned by keys, flown, and paid once" {
+  var playing = game(sample_career())
+  _ = playing.press("w".repeat(17) + ".cm]")
+  expect playing.press("\x1b[C\x1b[C" + "s".repeat(14) + "2ss1ss").contains("TARGET the Yard")
+  expect playing.press("cm").contains("This plan delivers")
+  expect playing.fly(">>> ").contains("Delivered in")
+  expect playing.app.career.books.cash == 1000
+
+  expect playing.press("\r").contains("The Yard, day 1")
+  paid = playing.app.career.books
+  expect paid.deliveries == 1 and 2600 < paid.cash < 2800
+  _ = playing.press("\r\r")
+  expect playing.app.career.books == paid
+}
+
+test "a crash and a missed deadline end the job" {
+  var crashing = game_with_plan(crashing_plan())
+  for _ in 0..2 { _ = crashing.fly(">> y") }
+  expect crashing.fly(" y").contains("The tug hit Ondra at 2h38")
+
+  var idle = game_with_plan(Map())
+  expect idle.fly(">>> ").contains("due in 1h00")
+  expect idle.fly(" ").contains("The deadline passed")
+}
+
+test "giving up asks first" {
+  var playing = game_with_plan(sample_route())
+  expect playing.press(" g").contains("Give up this job?")
+  expect playing.press("n").contains("paused")
+  expect playing.press("gy").contains("You gave up at 0h00")
+  expect playing.press("\r").contains("cash 500 cr")
+}

@@ -1,0 +1,50 @@
+// The screen after a mission: how it ended, and what it comes to.
+import extra/term_ui as ui
+import ./career { Books, Mission }
+import ./show { danger, good, heading }
+import ./widgets
+
+fn headline(mission: Mission) -> Text {
+  (state, time) = (mission.flight.state(), show.duration(mission.flight.now))
+  match state.status {
+    :delivered => "Delivered in {time}, with {show.kg(state.fuel)} of fuel to spare."
+    :crashed =>
+      "The tug hit {state.craft.body.title} at {time}. The Yard has hammered her straight."
+    :overdue => "The deadline passed at {time}, and the client has gone elsewhere."
+    :under_way => "You gave up at {time}, and the Yard has fetched you home."
+  }
+}
+
+fn entry(title: Str, amount: Int) -> Text {
+  "{title.pad_end(24)}{show.credits(amount).pad_start(14)}"
+}
+
+pub fn draw(mission: Mission, books: Books) {
+  statement = mission.statement(books)
+  widgets.bar(
+    show.names(mission.flight.job),
+    if mission.is_delivered() { "delivered" } else { "failed" },
+  )
+  ui.column(height: :fill, gap: 1, padding: (3, 1), () => {
+    ui.text(headline(mission), style: if mission.is_delivered() { good } else { danger })
+    ui.column(() => {
+      entries = [
+        ("Fee", Int(statement.fee)),
+        ("Flyby bonus", Int(statement.bonus)),
+        ("Fuel burned", -statement.fuel),
+        ("Rescue and repairs", -statement.penalty),
+        ("Interest on the loan", -statement.interest),
+      ]
+      for (title, amount) in entries {
+        if amount != 0 { ui.label(entry(title, amount)) }
+      }
+
+      ui.label("─".repeat(38))
+      ui.label(entry("Total", statement.total()), style: heading)
+    })
+
+    if statement.total() < -books.cash { ui.text("What your cash can't cover goes on the loan.") }
+  })
+
+  widgets.key_row([("Enter", "back to the Yard"), ("q", "quit")])
+}
