@@ -4,11 +4,12 @@ import ./career { Career, Mission, rescue_fee }
 import ./cockpit { Cockpit }
 import ./debrief
 import ./office { Office }
+import ./replay { Replay }
 import ./show { caution }
 import ./widgets { is_typed }
 
 // Every screen but the office is about the career's mission.
-type Screen = office(Office) | flying(Cockpit) | debrief
+type Screen = office(Office) | flying(Cockpit) | debrief | replay(Replay)
 
 type Dialog = give_up
 
@@ -31,7 +32,8 @@ pub fn App.run(edit self) {
   is_done = match edit @screen {
     :office(desk) => run_office(edit desk, edit @career)
     :flying(cockpit) => run_flight(edit cockpit, edit @career, edit @dialog)
-    :debrief => run_debrief(edit @career)
+    :debrief => @run_debrief()
+    :replay(playing) => playing.run()
   }
 
   if is_done { @screen = screen_for(@career) }
@@ -67,10 +69,12 @@ fn run_flight(edit cockpit: Cockpit, edit career: Career, edit dialog: Dialog?) 
   mission_of(career).is_over()
 }
 
-fn run_debrief(edit career: Career) -> Bool {
-  debrief.draw(mission_of(career), career.books)
+fn App.run_debrief(edit self) -> Bool {
+  mission = mission_of(@career)
+  debrief.draw(mission, @career.books)
+  if is_typed("r") { @screen = :replay(Replay.new(mission.contract)) }
   if not ui.is_pressed(:enter) { return false }
-  career.settle()
+  @career.settle()
   true
 }
 

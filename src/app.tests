@@ -69,3 +69,13 @@ test "giving up asks first" {
   expect playing.press("gy").contains("You gave up at 0h00")
   expect playing.press("\r").contains("cash 500 cr")
 }
+
+test "after a failure the route can be watched, which earns nothing" {
+  var playing = game_with_plan(crashing_plan())
+  expect playing.press("gy").contains("The Yard's own route takes 17h39 and burns 1,185 kg")
+  before = playing.app.career
+  expect playing.press("rwx").contains("This route delivers at 17h39")
+  expect playing.fly(">>>").contains("Delivered at 17h39, with 215 kg to spare")
+  expect playing.press("r").contains("now 0h00")
+  expect playing.press("\r").contains("You gave up") and playing.app.career == before
+}

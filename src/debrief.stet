@@ -15,6 +15,12 @@ fn headline(mission: Mission) -> Text {
   }
 }
 
+fn comparison(mission: Mission) -> Text {
+  route = mission.contract.demonstration()
+  fuel = show.kg(route.job.fuel - route.outcome().fuel)
+  "The Yard's own route takes {show.duration(route.end())} and burns {fuel}. Press r to watch it."
+}
+
 fn entry(title: Str, amount: Int) -> Text {
   "{title.pad_end(24)}{show.credits(amount).pad_start(14)}"
 }
@@ -44,7 +50,8 @@ pub fn draw(mission: Mission, books: Books) {
     })
 
     if statement.total() < -books.cash { ui.text("What your cash can't cover goes on the loan.") }
+    ui.text(comparison(mission), style: show.hint)
   })
 
-  widgets.key_row([("Enter", "back to the Yard"), ("q", "quit")])
+  widgets.key_row([("r", "watch the route"), ("Enter", "back to the Yard"), ("q", "quit")])
 }

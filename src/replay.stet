@@ -1,0 +1,41 @@
+// Shows the route that a contract was certified with. It's a flight of its own, and can't be
+// edited.
+import extra/term_ui as ui
+import ./cockpit { Cockpit }
+import ./contract { Contract }
+import ./flight { Flight }
+import ./show { good }
+import ./widgets { is_typed, key_row }
+
+pub type Replay { flight: Flight, cockpit: Cockpit }
+
+pub fn Replay.new(contract: Contract) -> Replay { Replay.of(contract.demonstration()) }
+
+fn Replay.of(flight: Flight) -> Replay {
+  var cockpit = Cockpit.new(flight)
+  cockpit.toggle_time(flight)
+  Replay { flight, cockpit }
+}
+
+// Draws the replay and handles its keys. Returns true when the player has seen enough.
+pub fn Replay.run(edit self) -> Bool {
+  @cockpit.draw(@flight, "The Yard's route")
+  verb = if @flight.is_over() { "Delivered" } else { "This route delivers" }
+  spare = show.kg(@flight.outcome().fuel)
+  ui.label("{verb} at {show.duration(@flight.end())}, with {spare} to spare.", style: good)
+  key_row([
+    ("Space", "pause"),
+    ("< >", "speed"),
+    ("← → [ ]", "cursor"),
+    ("↑ ↓", "zoom"),
+    ("r", "again"),
+    ("Enter", "back"),
+  ])
+  if @cockpit.watch(@flight) is some(:fly(minutes)) {
+    @flight.fly(minutes)
+    @cockpit.follow(@flight)
+  }
+
+  if is_typed("r") { self = Replay.of(Flight.new(@flight.job, @flight.plan)) }
+  ui.is_pressed(:enter) or ui.is_pressed(:escape)
+}
