@@ -51,7 +51,7 @@ fn finish_path(job: Job, plan: Plan, take path: List<State>) -> List<State> {
   longer
 }
 
-pub fn Flight.new(job: Job, plan: Plan = Map()) -> Flight {
+pub fn Flight.new(take job: Job, take plan: Plan = Map()) -> Flight {
   claim identical(result.job, job) and identical(result.plan, plan) and result.now == 0
 
   Flight { job, plan, path: Frozen.of(finish_path(job, plan, [job.launch()])), now: 0 }

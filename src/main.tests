@@ -1,37 +1,106 @@
-// These tests run the real main on a fake terminal. Time is simulated, so waiting takes no time.
-import sockets { FakeSignals }
-import system { FakeEnv, FakeLog, FakeStdin, FakeStdout }
-import unix { FakeTerminal }
-
-with Env = FakeEnv.new(),
-  Log = FakeLog.new(),
-  Signals = FakeSignals.new(),
-  Stdin = FakeStdin { input: [], stays_open: true },
-  Stdout, Console = FakeStdout.new(),
-  Terminal = FakeTerminal.new()
-
-test "q quits, and the terminal is put back" {
-  // If the q were lost, the program would rightly keep running.
-  run_as_written()
-  Stdin.after(2s, "q")
-  expect main() == 0 and Terminal.mode is :normal
-  expect Stdout.out.contains("The Yard")
+// These tests run the real main on a simulated machine.
+import extra/tui
+import server/scenarios {
+  HostProcess, becomes_true, power_loss, read_file, run_command, set_disk_fault, start_command,
+  wait, write_file,
 }
 
-test "Ctrl-C isn't a success" {
-  run_as_written()
-  Stdin.after(1s, "\x03")
-  expect main() == 130
+const file = "game/career.json"
+
+fn on_a_machine(scene: fn()) { scenarios.run(main, autostart: false, scene) }
+
+fn screen(game: HostProcess) -> Text {
+  var pane = tui.Pane.new(80, 24, 0)
+  _ = pane.push(game.terminal_output().bytes)
+  pane.frame(0).text()
 }
 
-test "the terminal is put back after SIGTERM" {
-  run_as_written()  // If the signal were lost, the program would rightly keep running.
-  Signals.after(1s, :term)
-  _ = main()
-  expect Terminal.mode is :normal and Signals.exit_signal == :term
+// Types the keys, and waits for the screen to show the text.
+fn press(game: HostProcess, keys: Str, expected: Str) {
+  game.type_text(keys)
+  expect becomes_true(3s, () => screen(game).contains(expected))
 }
 
-test "it says so if there's no terminal" {
-  Terminal.attached = false
-  expect main() == 1 and Log.lines.any(line => line.contains("can't use the terminal"))
+fn start_game(first_screen: Str = "Above the Yard") -> HostProcess {
+  game = start_command("game --seed 1", has_terminal: true)
+  expect becomes_true(3s, () => screen(game).contains(first_screen))
+  game
+}
+
+fn quit(game: HostProcess) -> Int? {
+  game.type_text("q")
+  game.wait_for_exit(3s)
+}
+
+test "a flight carries on where it was left, however the program ends" with scenarios {
+  on_a_machine(() => {
+    game = start_game()
+    press(game, "\rwww. ", "now 1h01")
+    press(game, "w", "fwd 10.0")
+    before = screen(game)
+    match each("quit", "interrupt", "terminate", "power") {
+      "quit" => expect quit(game) == 0
+      "interrupt" => {
+        game.type_text("\x03")
+        expect game.wait_for_exit(3s) == 130
+      }
+      "terminate" => {
+        game.signal(:term)
+        expect game.wait_for_exit(3s) is not none
+      }
+      else => {
+        wait(2s)
+        power_loss()
+      }
+    }
+
+    expect screen(start_game("due in")) == before
+  })
+}
+
+test "a second game on the same career is refused" with scenarios {
+  on_a_machine(() => {
+    first = start_game()
+    second = run_command("game", has_terminal: true)
+    expect second.exit_code == 1
+    press(first, "p", "owed 59,000 cr")
+    expect quit(first) == 0
+    _ = start_game("owed 59,000 cr")
+  })
+}
+
+test "a file that isn't a career is left alone" with scenarios {
+  on_a_machine(() => {
+    write_file(file, "shopping list")
+    result = run_command("game")
+    expect result.exit_code == 1 and result.stderr.contains("left alone")
+    expect read_file(file) == "shopping list"
+  })
+}
+
+test "a full disk is reported, and the save is tried again" with scenarios {
+  on_a_machine(() => {
+    game = start_game()
+    set_disk_fault(:full)
+    press(game, "p", "Not saved")
+    set_disk_fault(:ok)
+    expect becomes_true(3s, () => not screen(game).contains("Not saved"))
+    expect (read_file(file) else "").contains(`"debt":59000`)
+  })
+}
+
+test "a career that can't be saved at the end is printed" with scenarios {
+  on_a_machine(() => {
+    game = start_game()
+    set_disk_fault(:full)
+    press(game, "p", "Not saved")
+    expect quit(game) == 1 and game.terminal_output().contains(`"debt":59000`)
+  })
+}
+
+test "it says so if there's no terminal" with scenarios {
+  on_a_machine(() => {
+    result = run_command("game")
+    expect result.exit_code == 1 and result.stderr.contains("can't use the terminal")
+  })
 }
