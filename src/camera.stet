@@ -5,8 +5,9 @@ import ./forecast { Target }
 import ./job { Job }
 import ./sky { Body, Vector, planet, yard }
 
-// Each level shows √2 times as far as the one before.
-type Level = Int where 0 <= it <= 20
+// Four levels out, the map shows twice as far.
+const max_level = 40
+type Level = Int where 0 <= it <= max_level
 const nearest_reach = 200.0
 
 // `nearby` is whichever body pulls on the tug at the cursor.
@@ -21,10 +22,10 @@ pub type Camera { focus: Focus = :nearby, zoom: (Body, Level)? = none }
 
 pub fn Camera.new() -> Camera { Camera {} }
 
-fn reach_of(level: Level) -> F64 { nearest_reach * (F64(level) / 2.0).exp2() }
+fn reach_of(level: Level) -> F64 { nearest_reach * (F64(level) / 4.0).exp2() }
 
 fn level_for(reach: F64) -> Level {
-  ((reach * 1.05 / nearest_reach).log2() * 2.0).ceil().to_int_clamped(0, 20)
+  ((reach * 1.05 / nearest_reach).log2() * 4.0).ceil().to_int_clamped(0, max_level)
 }
 
 // How far from the body the target goes. It's 0 for a moon that the target doesn't orbit.
@@ -75,9 +76,9 @@ pub fn Camera.shot(self, flight: Flight, cursor: Int, target: Target) -> Shot {
   Shot { body, center, reach: reach_of(level) }
 }
 
-pub fn Camera.zoom_out(edit self, levels: Int, flight: Flight, cursor: Int, target: Target) {
+pub fn Camera.zoom_out(edit self, steps: Int, flight: Flight, cursor: Int, target: Target) {
   (body, level) = @level(flight, cursor, target)
-  @zoom = (body, Level.of(level + levels) else level)
+  @zoom = (body, (level + 2 * steps).clamp(0, max_level))
 }
 
 pub fn Camera.next_focus(edit self) {

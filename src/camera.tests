@@ -15,8 +15,8 @@ test "zooming starts from the fit, and stops at each end" {
   flight = Flight.new(sample_job())
   camera.zoom_out(2, flight, 0, :derelict(0))
   expect camera.sample_shot().reach.is_near(2.0 * Camera.new().sample_shot().reach, 0.01)
-  (levels, limit) = each((1, 204_800.0), (-1, 200.0))
-  for _ in 0..30 { camera.zoom_out(levels, flight, 0, :derelict(0)) }
+  (steps, limit) = each((1, 204_800.0), (-1, 200.0))
+  for _ in 0..30 { camera.zoom_out(steps, flight, 0, :derelict(0)) }
   expect camera.sample_shot().reach == limit
 }
 

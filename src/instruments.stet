@@ -38,6 +38,11 @@ fn fuel(flight: Flight) -> List<Run> {
   [line("FUEL {gauge} {show.kg(now.fuel)}", heading), left]
 }
 
+// The height of the craft's low point, with an arrow if it goes against everything else.
+fn low_text(craft: Craft) -> Text {
+  show.number(craft.conic().low - craft.body.radius) + if craft.is_clockwise() { " ↻" } else { "" }
+}
+
 fn orbit_text(craft: Craft) -> Text {
   conic = craft.conic()
   low = show.number(conic.low - craft.body.radius)
@@ -52,7 +57,7 @@ fn at_cursor(flight: Flight, cursor: Int) -> List<Run> {
   state = flight.at(cursor)
   burn = if cursor < flight.end() { flight.plan.get(cursor) } else { none }
   craft = if burn is not none { flight.at(cursor + 1).craft } else { state.craft }
-  way = if craft.is_clockwise() { ", backward" } else { "" }
+  way = if craft.is_clockwise() { ", backward ↻" } else { "" }
   [
     line("CURSOR {show.duration(cursor)}, {show.kg(flight.job.mass(state))}", heading),
     line(" {state.craft.body.title} {show.km(state.craft.altitude())}{way}"),
@@ -106,7 +111,10 @@ fn event_line(flight: Flight, mark: Mark) -> Run {
     } else {
       ("burn {show.strength(burn.size())} m/s", plain)
     }
-    :enter(moon) => ("reach {moon.title}", Style { color: show.body_color(moon) })
+    :enter(moon) => (
+      "{moon.title}, low {low_text(flight.at(mark.minute).craft)}",
+      Style { color: show.body_color(moon) },
+    )
     :leave(moon) => ("leave {moon.title}", Style { color: show.body_color(moon) })
     :grapple(index) => ("catch {flight.job.derelicts[index].name}", good)
     :end(:delivered) => ("deliver", good)
@@ -178,10 +186,15 @@ fn hint(flight: Flight, cursor: Int, target: Target) -> Text {
       return "To leave {craft.body.title}, burn forward with w. Slide it with , and . to aim."
     }
 
-    is_bound_there =
-      forecast.marks(flight).any(mark => mark.minute > cursor and mark.event == :enter(goal))
-    if is_bound_there {
-      return "The path reaches {goal.title}. Press ] to go there, and v to look closer."
+    entry = forecast.marks(flight)
+      .first_where(mark => mark.minute > cursor and mark.event == :enter(goal))
+    if entry is some(mark) {
+      arriving = flight.at(mark.minute).craft
+      return if arriving.is_clockwise() and not target is :moon(_) {
+        "The path goes around {goal.title} backward. Nudge it to pass on the other side."
+      } else {
+        "The path passes {low_text(arriving)} km above {goal.title}. Nudge that, or press ] to go there."
+      }
     }
 
     return "Stretch the path out to {goal.title} with w, and slide the burn with , and ."
