@@ -1,8 +1,11 @@
 // What's worth pointing out along the path ahead: its events, and its closest approach to a target.
 import ./craft { Burn, Craft }
 import ./flight { Flight }
-import ./job { Job, State, Status }
+import ./job { Job, State, Status, reach }
 import ./sky { Body, moons, planet, yard }
+
+// A little over one, so that a meeting after a whole lap isn't cut off.
+const laps_shown = 1.2
 
 pub type Event = burn(Burn) | enter(Body) | leave(Body) | grapple(Size) | end(Status)
 pub data Mark { minute: Int, event: Event }
@@ -32,15 +35,15 @@ pub fn marks(flight: Flight) -> List<Mark> {
   found
 }
 
-// The last minute that's worth drawing: a lap past the cursor and the last burn. After that the
-// path mostly repeats itself.
+// The last minute that's worth drawing: about a lap past the cursor and the last burn. After that
+// the path mostly repeats itself.
 pub fn horizon(flight: Flight, cursor: Int) -> Int {
   from = max(cursor, flight.burns_ahead().last().map(minute => minute + 1) else cursor)
   var lap_end = F64.infinity()
   for minute in from..flight.end() {
     craft = flight.at(minute).craft
     if minute == from or craft.body != flight.at(minute - 1).craft.body {
-      lap_end = F64(minute) + (craft.period() else F64.infinity())
+      lap_end = F64(minute) + (craft.period() else F64.infinity()) * laps_shown
     }
 
     if F64(minute) >= lap_end { return minute }
@@ -115,15 +118,22 @@ pub fn approach(flight: Flight, target: Target, minute: Int) -> Approach {
   }
 }
 
-// The closest approach from the last burn at or before the cursor, as far as the horizon.
+// The closest approach from the last burn at or before the cursor, as far as the horizon. If the
+// tug starts out of reach and drawing away, that start would only hide the next pass, so it's left
+// out.
 pub fn closest_approach(flight: Flight, target: Target, cursor: Int) -> Approach {
   from = flight.burns_ahead().last_where(minute => minute <= cursor) else flight.now
-  var closest = approach(flight, target, from)
+  var closest = approach(flight, target, from), previous = closest
+  var is_drawing_away = closest.distance > reach
   for minute in from + 1..=horizon(flight, cursor) {
     // Once it's caught, a derelict is no longer on its orbit.
     if target is :derelict(index) and flight.at(minute - 1).in_tow[index] { break }
     next = approach(flight, target, minute)
-    if next.distance < closest.distance { closest = next }
+    if next.distance < if is_drawing_away { previous.distance } else { closest.distance } {
+      (closest, is_drawing_away) = (next, false)
+    }
+
+    previous = next
   }
 
   closest

@@ -27,9 +27,9 @@ test "a flyby is marked going in and coming out" {
   expect 375.0 < closest_approach(flight, :moon(:pell), 0).distance < 2200.0
 }
 
-test "the horizon is a lap past the cursor or the last burn, or else the end" {
-  expect horizon(Flight.new(sample_job()), 100) == 100 + 478
-  expect horizon(outbound(60), 0) == 61 + 879
+test "the horizon is 1.2 laps past the cursor or the last burn, or else the end" {
+  expect horizon(Flight.new(sample_job()), 100) == 100 + 574
+  expect horizon(outbound(60), 0) == 61 + 1054
   expect horizon(outbound(60), 2900) == 3000
   falling = Flight.new(sample_job(), crashing_plan())
   expect horizon(falling, 0) == falling.end()
@@ -60,4 +60,11 @@ test "the first target is the derelict, and then the Yard" {
   flight = Flight.new(sample_job(), sample_route())
   expect targets(flight.job, flight.at(499))[0] == :derelict(0)
   expect targets(flight.job, flight.at(500))[0] == :home
+}
+
+test "a near start doesn't hide the pass that comes a lap later" {
+  // The tug's longer lap takes it further from the Yard at each pass.
+  flight = Flight.new(sample_job(), Map.of_pairs([(0, Burn { forward: 300 }), (90, Burn {})]))
+  closest = closest_approach(flight, :home, 90)
+  expect closest.minute > 300 and closest.distance > approach(flight, :home, 90).distance
 }

@@ -119,7 +119,7 @@ fn event_line(flight: Flight, mark: Mark) -> Run {
     :grapple(index) => ("catch {flight.job.derelicts[index].name}", good)
     :end(:delivered) => ("deliver", good)
     :end(:crashed) => ("CRASH into {flight.outcome().craft.body.title}", danger)
-    :end(_) => ("deadline", faint)
+    :end(_) => ("deadline", plain)
   }
 
   line("{show.duration(mark.minute).pad_start(9)} {text}", style)
@@ -127,14 +127,15 @@ fn event_line(flight: Flight, mark: Mark) -> Run {
 
 // Scrolls to keep the cursor's event in sight.
 fn events(flight: Flight, cursor: Int, rows: Int) -> List<Run> {
-  marks = forecast.marks(flight)
+  (marks, horizon) = (forecast.marks(flight), forecast.horizon(flight, cursor))
   before_end = marks[..marks.size - 1]
   room = min(rows - 1, before_end.size)
   first =
     (before_end.count(mark => mark.minute < cursor) - room / 2).clamp(0, before_end.size - room)
   (before_end[first..first + room] + marks.last_items(1)).map(mark => {
     run = event_line(flight, mark)
-    Run { ..run, style: Style { ..run.style, underline: mark.minute == cursor } }
+    is_off_map = mark.minute > horizon and mark.event != :end(:crashed)
+    Run { ..run, style: Style { ..run.style, dim: is_off_map, underline: mark.minute == cursor } }
   })
 }
 
@@ -181,6 +182,10 @@ fn hint(flight: Flight, cursor: Int, target: Target) -> Text {
     }
   }
 
+  if target is :moon(moon) and craft.body == moon {
+    return "This is {moon.title}. Press t for another target."
+  }
+
   if craft.body != goal {
     if goal == planet {
       return "To leave {craft.body.title}, burn forward with w. Slide it with , and . to aim."
@@ -188,7 +193,7 @@ fn hint(flight: Flight, cursor: Int, target: Target) -> Text {
 
     entry = forecast.marks(flight)
       .first_where(mark => mark.minute > cursor and mark.event == :enter(goal))
-    if entry is some(mark) {
+    if entry is some(mark) and mark.minute <= forecast.horizon(flight, cursor) {
       arriving = flight.at(mark.minute).craft
       return if arriving.is_clockwise() and not target is :moon(_) {
         "The path goes around {goal.title} backward. Nudge it to pass on the other side."
@@ -204,9 +209,24 @@ fn hint(flight: Flight, cursor: Int, target: Target) -> Text {
     return "To stay at {goal.title}, press ] for the low point, and brake with s or o."
   }
 
-  if flight.plan.has(cursor) {
-    "Touch the target's orbit with w or s. Slide with , . to get × under 100 km."
+  if cursor == flight.end() { return "The deadline is here. Move the cursor back to plan." }
+  crossing_hint(
+    flight.at(cursor + 1).craft,
+    target.at(flight.job, craft.time),
+    flight.plan.has(cursor),
+  )
+}
+
+// For two things that orbit the same body.
+fn crossing_hint(craft: Craft, other: Craft, is_at_burn: Bool) -> Text {
+  (ours, theirs) = (craft.conic(), other.conic())
+  if ours.high is some(high) and high + reach < theirs.low {
+    "Press w to raise the far side of the orbit, until it touches the target's."
+  } else if theirs.high is some(high) and high + reach < ours.low {
+    "Press s to lower the far side of the orbit, until it touches the target's."
+  } else if is_at_burn {
+    "The orbits touch. Slide with , . or resize with w s, to get × under 100 km."
   } else {
-    "Press w to raise the far side of the orbit, or s to lower it."
+    "The orbits touch. Tab goes to a burn, or ] finds a place for a new one."
   }
 }

@@ -53,7 +53,8 @@ test "a burn that can't be paid for is pointed out" {
 
 test "the advice leads through a first job" {
   expect advice_for(Map(), 0).starts_with("Press w")
-  expect advice_for(Map.of_pairs([(0, Burn { forward: 100 })]), 0).contains("Slide")
+  expect advice_for(Map.of_pairs([(0, Burn { forward: 1700 })]), 0).contains("Slide")
+  expect advice_for(sample_burns(2), 600, :home).starts_with("Press s")
   expect advice_for(sample_burns(1), 60).contains("Press c")
   expect advice_for(sample_burns(1), 499).contains("Press m")
   expect advice_for(sample_burns(2), 499).starts_with("This plan catches Relay 7")
