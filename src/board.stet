@@ -15,18 +15,19 @@ const tries = 4
 const credits_per_tonne = 500
 
 // `experience` is how many deliveries it takes to be asked. `margin` is how much more fuel the
-// budget has than the route needs, in percent.
+// budget has than the route needs, in percent. The pilot is thriftier than a person at entering a
+// moon's sphere, so those jobs get more.
 pub table Kind    | title: Str             | experience: Int | margin: Int | fee: Credits | bonus: Credits {
   high_orbit      | "Above the Yard"       | 0               | 40          | 2400         | 0
   low_orbit       | "Below the Yard"       | 0               | 30          | 2900         | 0
   stray           | "Lopsided orbit"       | 1               | 30          | 3400         | 0
-  pell            | "Around Pell"          | 2               | 25          | 5500         | 0
+  pell            | "Around Pell"          | 2               | 40          | 5500         | 0
   pair            | "Two in one trip"      | 2               | 25          | 6000         | 0
   pell_slingshot  | "Slingshot past Pell"  | 4               | 15          | 6000         | 4000
-  brume           | "Around Brume"         | 4               | 20          | 9000         | 0
+  brume           | "Around Brume"         | 4               | 30          | 9000         | 0
   brume_slingshot | "Slingshot past Brume" | 6               | 12          | 9000         | 6000
-  tarn_pair       | "Two around Tarn"      | 7               | 15          | 16_000       | 0
-  sweep           | "Three, out to Brume"  | 8               | 12          | 21_000       | 0
+  tarn_pair       | "Two around Tarn"      | 7               | 25          | 16_000       | 0
+  sweep           | "Three, out to Brume"  | 8               | 20          | 21_000       | 0
 }
 
 // A derelict, before the details are drawn. Each pair is a range: of km from the body, of percent,
