@@ -3,6 +3,7 @@ import extra/term_ui as ui
 import ./career { Career, Mission, rescue_fee }
 import ./cockpit { Cockpit }
 import ./debrief
+import ./help
 import ./office { Office }
 import ./replay { Replay }
 import ./show { caution }
@@ -11,7 +12,7 @@ import ./widgets { is_typed }
 // Every screen but the office is about the career's mission.
 type Screen = office(Office) | flying(Cockpit) | debrief | replay(Replay)
 
-type Dialog = give_up
+type Dialog = give_up | help(help.Page)
 
 pub type App { pub readonly career: Career, screen: Screen, dialog: Dialog? = none }
 
@@ -38,7 +39,16 @@ pub fn App.run(edit self) {
 
   if is_done { @screen = screen_for(@career) }
   if is_typed("q") { ui.quit() }
-  if @dialog is some(:give_up) { @ask_about_giving_up() }
+  if is_typed("?") { @open_help() }
+  match @dialog else return {
+    :give_up => @ask_about_giving_up()
+    :help(page) => @dialog = help.run(page).map(next => Dialog.help(next))
+  }
+}
+
+fn App.open_help(edit self) {
+  if edit @screen is :flying(cockpit) { cockpit.pause() }
+  @dialog = :help(if @screen is :office(_) { :lessons } else { :keys })
 }
 
 // This and the next two return true when it's time for another screen.
