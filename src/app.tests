@@ -1,6 +1,9 @@
+import sim
 import ./career { Books }
+import ./craft { Burn }
 import ./flight { Plan }
 import ./samples { crashing_plan, sample_career, sample_route }
+import ./save
 
 type Game { app: App, session: ui.Session }
 
@@ -87,4 +90,45 @@ test "both pages of help fit the screen, and stop time" {
   lessons = playing.press("?")
   expect lessons.contains("CATCHING") and lessons.contains("time only runs when you say")
   expect playing.press("\r").contains("paused")
+}
+
+type Input = key(choice: u8, times: u8) | beats(u8) | resize(columns: u8, rows: u8)
+
+test "whatever is pressed, the past stands, no crash comes unasked, and the career reads back" (
+  inputs: List<Input>,
+) {
+  var playing = game_with_plan(sim.one_of([Map<Int, Burn>(), sample_route(), crashing_plan()]))
+  var has_said_yes = false
+  _ = playing.press("")
+  for input in inputs.first_items(25) {
+    before = playing.app.career.mission
+    match input {
+      :key(choice, times) => {
+        events = playing.session.active_events().filter(event => not event is :key(:char('q'), _))
+        event = events[choice % events.size]
+        if event is :key(:char('y'), _) { has_said_yes = true }
+        for _ in 0..=times % 3 { playing.session.send_event(event) }
+      }
+      :beats(count) => for _ in 0..count % 6 {
+        playing.session.advance(200ms)
+        _ = playing.press("")
+      }
+      :resize(columns, rows) => playing.session.resize((columns % 100, rows % 30))
+    }
+
+    _ = playing.press("")
+    if before is some(earlier)
+        and playing.app.career.mission is some(later)
+        and earlier.flight.job == later.flight.job {
+      expect later.flight.at(earlier.flight.now) == earlier.flight.state()
+      if input is :beats(_) {
+        expect later.flight.state() == earlier.flight.at(later.flight.now)
+        if earlier.flight.outcome().status == :crashed and not has_said_yes {
+          expect later.flight.now == earlier.flight.now
+        }
+      }
+    }
+  }
+
+  expect save.decode(save.encode(playing.app.career)) == playing.app.career
 }

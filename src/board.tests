@@ -41,3 +41,19 @@ test "a better engine is offered the same derelict for the same fee, on less fue
   expect after.job.derelicts == before.job.derelicts and after.pay == before.pay
   expect after.job.fuel < before.job.fuel
 }
+
+test "on any day, any tug is offered work, and every route delivers" (
+  seed: Int,
+  start: u32,
+  deliveries: u8,
+  tug: Tug,
+) {
+  set_time_limit(120s)
+  board = post(seed, start, deliveries % 10, tug)
+  expect not board.offers.is_empty()
+  for offer in board.offers {
+    flight = Flight.new(offer.contract.job, offer.contract.route)
+    expect flight.outcome().status == :delivered and flight.outcome().fuel > 0
+    expect offer.contract.pay.fee > offer.contract.job.fuel
+  }
+}
