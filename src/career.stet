@@ -67,8 +67,8 @@ pub fn Statement.total(self) -> Int { @fee + @bonus - @fuel - @penalty - @intere
 pub fn Mission.is_delivered(self) -> Bool { @flight.state().status == :delivered }
 
 pub fn Mission.statement(self, books: Books) -> Statement {
-  claim result.fee == if @is_delivered() { @contract.pay.fee } else { 0 }
-  claim if not @is_delivered() { result.total() < 0 }
+  claim result.fee == if @flight.state().status == :delivered { @contract.pay.fee } else { 0 }
+  claim if @flight.state().status != :delivered { result.total() < 0 }
 
   state = @flight.state()
   is_paid = @is_delivered()

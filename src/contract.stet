@@ -32,7 +32,8 @@ pub fn Contract.certify(job: Job, route: Plan, pay: Pay) -> Contract? {
 
 // The route, ready to be watched.
 pub fn Contract.demonstration(self) -> Flight {
-  claim identical(result.job, @job) and result.outcome().status == :delivered
+  claim identical(result.job, @job) and identical(result.plan, @route)
+  claim result.outcome().status == :delivered
 
   Flight.new(@job, @route)
 }

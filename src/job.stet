@@ -11,7 +11,7 @@ pub const max_catch_speed = 0.010  // km/s
 
 pub const max_derelicts = 3
 
-// In minutes after the tug leaves the Yard. The longest jobs take a fifth of this.
+// In minutes after the tug leaves the Yard. The longest jobs allow about two weeks.
 pub type Deadline = Int where 1 <= it <= 100 * minutes_per_day
 
 pub data Derelict { name: Text, mass: Mass, orbit: Orbit }
