@@ -12,3 +12,19 @@
 5. No burn is free, fuel never comes from nowhere, and towing never makes a burn cheaper.
 6. I'm paid once for a job, only if I did it, and no money appears or vanishes.
 7. My career is never lost: it comes back as I left it, even in mid-flight, and a save that can't be read is left alone.
+
+## Other rules
+- Time goes in whole minutes. A burn takes no time, and there's at most one in a minute.
+- Only one body pulls at a time: a moon within its sphere, and otherwise the planet. Moons, derelicts and the Yard keep to fixed orbits.
+- Catching and docking happen by themselves. A derelict can't be let go, and there's no pay for part of a job.
+- A burn that the fuel can't cover goes as far as the fuel does. An empty tank doesn't end the job.
+- A job fails by a crash, which costs 2,500 cr, or by the deadline or giving up, which cost 500 cr. It can't be tried again.
+- The forecast runs to the end of the job, but the map draws only 1.2 laps past the cursor or the last burn, unless the rest ends in a crash.
+- Any edit or move of the cursor stops time. Unless the plan delivers, time also stops after the last burn, then at each event and at the cursor, and an hour before the end.
+- Undo goes back only as far as when time last ran, or the program started.
+- The board has the five hardest kinds of job that the player has the deliveries and the tug for. It changes when the calendar does, and a new part only changes its budgets and what's in reach.
+- A budget is 12% to 40% more than the found route needs. A deadline is half as long again as the route, plus 12 hours.
+- A flyby's bonus is for entering the named moon's sphere, and is paid on delivery. The flyby is optional.
+- Fuel costs 1 cr for each kg. Interest is 0.2% a day, on no more than the first 60,000 cr, and the calendar moves only in flight or by waiting.
+- Play goes on after the loan is paid off.
+- The career is saved every second and at the end. If that fails there's a warning, and at the end the career is printed instead. Only one game can have a career open.
