@@ -15,6 +15,10 @@ pub Burn is Json
 
 // The whole change of speed, rounded up.
 pub fn Burn.size(self) -> Size {
+  spec exact_square = @forward * @forward + @outward * @outward
+  claim result * result >= exact_square
+  claim result == 0 or (result - 1) * (result - 1) < exact_square
+
   square = @forward * @forward + @outward * @outward
   root = square.isqrt()
   if root * root == square { root } else { root + 1 }

@@ -3,7 +3,7 @@
 import json { Json }
 import ./craft { Burn, Craft }
 import ./sky { Body, Orbit, Time, minutes_per_day, yard }
-import ./tug { Mass, Tug }
+import ./tug { Mass, Tug, hull_mass }
 
 // The grapple catches anything that's this near and this slow, and so does the Yard's dock.
 pub const reach = 100.0            // km
@@ -46,8 +46,23 @@ pub data State {
 
 pub fn Job.launch(self) -> State { State { craft: Craft.on(yard, @start), fuel: @fuel } }
 
+// The hull, the tank, the fuel in it and every derelict in tow.
+pub spec fn Job.weighs(self, state: State) -> Int {
+  hull_mass
+    + @tug.tank.empty_mass
+    + state.fuel
+    + @towed(state, 0)
+    + @towed(state, 1)
+    + @towed(state, 2)
+}
+
+pub spec fn Job.towed(self, state: State, index: Int) -> Int {
+  if 0 <= index < @derelicts.size and state.in_tow[index] { @derelicts[index].mass } else { 0 }
+}
+
 // The mass that a burn has to move.
 pub fn Job.mass(self, state: State) -> Size {
+  claim result == @weighs(state)
   claim result >= @tug.dry_mass() + state.fuel
 
   var mass = Int(@tug.dry_mass()) + state.fuel
@@ -101,6 +116,15 @@ pub fn Job.step(self, state: State, minute: Int, burn: Burn?) -> State {
   claim if burn is none { result.fuel == state.fuel }
   claim if burn is some(planned) and planned != Burn {} and state.fuel > 0 {
     result.fuel < state.fuel
+  }
+
+  // A burn is charged for moving all that the tug weighs, and runs dry just when that's too much.
+  claim if burn is some(planned) {
+    cost = @tug.engine.fuel_for(planned.size(), @weighs(state))
+    result.fuel == max(state.fuel - cost, 0)
+      and result.has_run_dry == (state.has_run_dry or cost > state.fuel)
+  } else {
+    result.has_run_dry == state.has_run_dry
   }
 
   // Unless the tug has crashed, it tows what it had and whatever it's now alongside.

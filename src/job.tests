@@ -1,5 +1,6 @@
 import vectors { vec2 }
 import ./sky { Motion }
+import ./tug { Tank }
 
 const derelict = Derelict {
   name: "Relay 1",
@@ -43,6 +44,33 @@ test "a derelict's mass makes the same burn dearer" {
   burn = Burn { forward: 2000 }
   expect job.step(job.launch(), 0, burn).fuel == 1000 - 345
   expect job.step(towing(job.launch()), 0, burn).fuel == 1000 - 621
+}
+
+test "each derelict in tow is paid for, and no other" {
+  masses = [1000, 2000, 4000]
+  three = Job { ..job, derelicts: masses[..].map(mass => Derelict { ..derelict, mass }) }
+  (in_tow, mass, cost) = each(
+    ([false, false, false], 5000, 345),
+    ([true, false, false], 6000, 414),
+    ([false, true, false], 7000, 483),
+    ([false, false, true], 9000, 621),
+    ([true, true, true], 12_000, 828),
+  )
+  state = State { ..three.launch(), in_tow }
+  expect three.mass(state) == mass
+  expect three.step(state, 0, Burn { forward: 2000 }).fuel == 1000 - cost
+}
+
+test "a bigger tank makes the same burn dearer" {
+  (tank, mass, cost) = each(
+    (Tank.flask, 5000, 345),
+    (Tank.barrel, 5150, 356),
+    (Tank.cistern, 5350, 369),
+    (Tank.reservoir, 5700, 394),
+  )
+  fitted = Job { ..job, tug: Tug { tank } }
+  expect fitted.mass(fitted.launch()) == mass
+  expect fitted.step(fitted.launch(), 0, Burn { forward: 2000 }).fuel == 1000 - cost
 }
 
 test "a burn stops when the fuel runs out" {

@@ -1,7 +1,7 @@
 // The tug's parts, and what a burn costs in fuel. Masses are in kg, and prices in credits.
 import json { Json }
 
-const hull_mass = 4000
+pub const hull_mass = 4000
 
 // Far more than any tug or derelict weighs.
 pub type Mass = Int where 0 <= it <= 1_000_000
@@ -35,6 +35,9 @@ pub fn Tank.next(self) -> Tank? { Tank.all.get(Int(self) + 1) }
 // The fuel that it takes to change the speed of `mass`, which includes that fuel. This is the
 // rocket equation, with a ratio of whole numbers in place of its exponential.
 pub fn Engine.fuel_for(self, strength: Size, mass: Size) -> Size {
+  // The least whole number of kg that's enough.
+  claim (result - 1) * (2 * @exhaust + strength) < 2 * mass * strength
+  claim result * (2 * @exhaust + strength) >= 2 * mass * strength
   claim if strength > 0 and mass > 0 { result > 0 }
   claim if strength == 0 { result == 0 }
 
