@@ -39,7 +39,12 @@ pub fn Craft.seen_from(self, body: Body) -> Motion {
 
 // Where the craft is, relative to the thing on this orbit.
 pub fn Craft.offset_from(self, orbit: Orbit) -> Motion {
-  @seen_from(orbit.body) - orbit.motion_at(@time)
+  claim identical(
+    result.position,
+    @motion.position - Craft.on(orbit, @time).seen_from(@body).position,
+  )
+
+  @motion - Craft.on(orbit, @time).seen_from(@body)
 }
 
 pub fn Craft.altitude(self) -> F64 { @motion.position.length() - @body.radius }

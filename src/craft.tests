@@ -82,3 +82,22 @@ test "a moon bends a passing craft, with no jump at the edge of its sphere" {
   expect bodies == [planet, :brume, planet]
   expect craft.seen_from(:brume).velocity.y < -0.1
 }
+
+test "a thing on any orbit stays within its band around any body" (orbit: Orbit, time: sky.Time) {
+  body = each(Body.all)
+  expect orbit.band_around(body).has(Craft.on(orbit, time).seen_from(body).position)
+}
+
+test "so does one on the sort of orbit that jobs have, for two laps of the slowest moon" {
+  orbit = each(
+    sky.yard,
+    Orbit { body: planet, radius: 8000, eccentricity: 25, low_angle: 70 },
+    Orbit { body: planet, radius: 19_000 },
+    Orbit { body: :pell, radius: 700 },
+    Orbit { body: :tarn, radius: 2000, eccentricity: 8 },
+  )
+  body = each(Body.all)
+  for time in 0..40_000 by 13 {
+    expect orbit.band_around(body).has(Craft.on(orbit, time).seen_from(body).position)
+  }
+}

@@ -2,7 +2,8 @@
 // contract's route all come from `step`.
 import json { Json }
 import ./craft { Burn, Craft }
-import ./sky { Body, Orbit, Time, minutes_per_day, yard }
+import ./sky { Band, Body, Motion, Orbit, Time, Vector, minutes_per_day, yard }
+import ./triangle
 import ./tug { Mass, Tug, hull_mass }
 
 // The grapple catches anything that's this near and this slow, and so does the Yard's dock.
@@ -82,18 +83,42 @@ pub fn Job.has_all_in_tow(self, state: State) -> Bool {
   state.in_tow[..@derelicts.size].all(is_in_tow => is_in_tow)
 }
 
-pub fn is_alongside(craft: Craft, orbit: Orbit) -> Bool {
-  claim if result {
-    craft.offset_from(orbit).position.length() <= reach
-      and craft.offset_from(orbit).velocity.length() <= max_catch_speed
+pub spec fn is_near_and_slow(offset: Motion) -> Bool {
+  offset.position.length() <= reach and offset.velocity.length() <= max_catch_speed
+}
+
+// Whether a place is too high or too low to be in reach of anything in the band. The margin is
+// wide, so that it's easy to prove.
+fn is_far_from(place: Vector, band: Band) -> Bool {
+  distance = place.length()
+  distance < band.low - 3.0 * reach or distance > band.high + 3.0 * reach
+}
+
+proof fn nothing_in_reach_is_far(place: Vector, other: Vector, band: Band) {
+  require -2e6 <= band.low <= 2e6, 0.0 <= band.high <= 1.9e6
+
+  claim if band.has(other) and (place - other).length() <= reach {
+    not is_far_from(place, band)
+  } by {
+    prove 0.0 <= other.length() <= 2e6
+    triangle.near_places_are_about_as_high(place, other)
   }
+}
+
+pub fn is_alongside(craft: Craft, orbit: Orbit) -> Bool {
+  spec other = Craft.on(orbit, craft.time).seen_from(craft.body).position
+  spec band = orbit.band_around(craft.body)
+  claim if result { is_near_and_slow(craft.offset_from(orbit)) }
+
+  // That a thing on an orbit stays within its band is tested in craft.tests.
+  claim if craft.offset_from(orbit) returns gap and is_near_and_slow(gap) and band.has(other) {
+    result
+  }
+
+  proof nothing_in_reach_is_far(craft.motion.position, other, band)
 
   // This saves solving the orbit in most minutes.
-  distance = craft.motion.position.length()
-  if craft.body != orbit.body or distance < orbit.low() - reach or distance > orbit.high() + reach {
-    return false
-  }
-
+  if is_far_from(craft.motion.position, orbit.band_around(craft.body)) { return false }
   offset = craft.offset_from(orbit)
   offset.position.length() <= reach and offset.velocity.length() <= max_catch_speed
 }

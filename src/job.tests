@@ -1,5 +1,5 @@
 import vectors { vec2 }
-import ./sky { Motion }
+import ./sky { Degrees, Motion }
 import ./tug { Tank }
 
 const derelict = Derelict {
@@ -23,6 +23,30 @@ test "a catch needs both position and speed" {
   expect job.step(beside(derelict.orbit, 99.0, 9.0), 0, none).in_tow[0]
   expect not job.step(beside(derelict.orbit, 101.0, 0.0), 0, none).in_tow[0]
   expect not job.step(beside(derelict.orbit, 0.0, 11.0), 0, none).in_tow[0]
+}
+
+test "a catch is made from any side, all around any orbit" (
+  orbit: Orbit,
+  time: Time,
+  side: Degrees,
+) {
+  toward = sky.direction(F64(side).to_radians())
+  (km, metres_per_second, is_caught) =
+    each((99.9, 9.9, true), (100.1, 0.0, false), (0.0, 10.1, false))
+  offset = Motion { position: toward * km, velocity: toward * (metres_per_second / 1000.0) }
+  craft = Craft { time, body: orbit.body, motion: orbit.motion_at(time) + offset }
+  body = each(Body.all)
+  expect is_alongside(Craft { time, body, motion: craft.seen_from(body) }, orbit) == is_caught
+}
+
+test "a catch can be made across the edge of a moon's sphere" {
+  // The derelict passes 50 km outside Pell's sphere, and the tug is 40 km inside it.
+  outward = sky.direction(Body.pell.phase)
+  orbit = Orbit.circle_through(:ondra, outward * 16_250.0, 0) else panic("it's in range")
+  outside = Craft.on(orbit, 0).seen_from(:pell)
+  inside = Motion { ..outside, position: outside.position - outward * 90.0 }
+  expect orbit.is_stable() and inside.position.length() < Body.pell.sphere
+  expect is_alongside(Craft { time: 0, body: :pell, motion: inside }, orbit)
 }
 
 test "the Yard takes delivery only of every derelict, from a tug that has matched it" {

@@ -87,6 +87,21 @@ pub fn Orbit.period(self) -> F64 { @body.period(F64(@radius)) }
 pub fn Orbit.low(self) -> F64 { F64(@radius * (100 - @eccentricity)) / 100.0 }
 pub fn Orbit.high(self) -> F64 { F64(@radius * (100 + @eccentricity)) / 100.0 }
 
+// A range of distances from a body.
+pub data Band { low: F64, high: F64 }
+
+// The extra km is for rounding.
+pub fn Band.has(self, place: Vector) -> Bool { @low - 1.0 <= place.length() <= @high + 1.0 }
+
+// The thing on this orbit never comes nearer to the body than this, and never goes further.
+pub fn Orbit.band_around(self, body: Body) -> Band {
+  claim -2e6 <= result.low <= 2e6 and 0.0 <= result.high <= 1.9e6
+
+  if body == @body { return Band { low: @low(), high: @high() } }
+  (nearest, farthest) = ((body.distance - @body.distance).abs(), body.distance + @body.distance)
+  Band { low: max(nearest - @high(), @low() - farthest), high: farthest + @high() }
+}
+
 // Whether the orbit clears the ground, and never crosses the edge of a moon's sphere.
 pub fn Orbit.is_stable(self) -> Bool {
   if @low() <= @body.radius or @high() >= @body.sphere { return false }
