@@ -24,7 +24,10 @@ pub type Contract { pub readonly job: Job, pub readonly route: Plan, pub readonl
   claim @job.fuel <= @job.tug.tank.capacity
 
 pub fn Contract.certify(job: Job, route: Plan, pay: Pay) -> Contract? {
-  claim if result is some(contract) { identical(contract.job, job) and contract.pay == pay }
+  claim (result is not none) == (job.fuel <= job.tug.tank.capacity and is_done_by(job, route))
+  claim if result is some(contract) {
+    identical(contract.job, job) and identical(contract.route, route) and contract.pay == pay
+  }
 
   if job.fuel > job.tug.tank.capacity or not is_done_by(job, route) { return none }
   Contract { job, route, pay }
@@ -33,7 +36,9 @@ pub fn Contract.certify(job: Job, route: Plan, pay: Pay) -> Contract? {
 // The route, ready to be watched.
 pub fn Contract.demonstration(self) -> Flight {
   claim identical(result.job, @job) and identical(result.plan, @route)
-  claim result.outcome().status == :delivered
+  claim result.now == 0 and result.outcome().status == :delivered
+  claim result.end() <= @job.deadline and not result.outcome().has_run_dry
+  claim @job.flyby is none or result.outcome().has_flown_by
 
   Flight.new(@job, @route)
 }

@@ -1,7 +1,8 @@
 // A job being flown. There's one path, worked out from the plan to the job's very end. The part
 // after `now` is the forecast, and flying only moves `now` along it, so the two can't disagree.
 import ./craft { Burn }
-import ./job { Job, State }
+import ./job { Job, State, is_alongside }
+import ./sky { yard }
 
 // The burns, by the minute at which each one fires.
 pub type Plan = Map<Int, Burn>
@@ -13,6 +14,7 @@ pub spec fn follows_plan(job: Job, plan: Plan, path: [State]) -> Bool {
     and identical(path[0], job.launch())
     and every minute in 0..path.size - 1 {
       path[minute].status == :under_way
+        and job.step(path[minute], minute, plan.get(minute)) returns _
         and identical(path[minute + 1], job.step(path[minute], minute, plan.get(minute)))
     }
     and every minute, state in path {
@@ -32,8 +34,45 @@ pub type Flight {
   // The forecast goes on until the job is over, so no crash can lie beyond it.
   claim @path.value[@path.size - 1].status != :under_way
 
+// Other claims read a flight through these functions.
+pub proof fn a_flight_is_read_from_its_path(flight: Flight) {
+  claim identical(flight.state(), flight.path.value[flight.now])
+  claim identical(flight.outcome(), flight.path.value[flight.end()])
+  claim flight.end() == flight.path.size - 1
+  claim flight.is_over() == (flight.state().status != :under_way)
+}
+
 pub proof fn no_flight_outlasts_its_deadline(flight: Flight) {
   claim flight.end() <= flight.job.deadline
+}
+
+pub proof fn fuel_never_goes_up(flight: Flight, earlier: Int, later: Int) {
+  require 0 <= earlier <= later <= flight.end()
+
+  claim flight.at(later).fuel <= flight.at(earlier).fuel <= flight.job.fuel
+
+  if later > 0 {
+    fuel_never_goes_up(flight, min(earlier, later - 1), later - 1)
+  }
+}
+
+// Nothing is in tow at the start. After that a derelict is picked up just when the tug comes
+// alongside it, and is never dropped.
+pub proof fn a_derelict_is_towed_from_its_catch_on(flight: Flight, index: Int, minute: Int) {
+  require 0 <= index < flight.job.derelicts.size
+  require 0 < minute <= flight.end(), flight.at(minute).status != :crashed
+
+  claim not flight.at(0).in_tow[index]
+  claim flight.at(minute).in_tow[index]
+    == (flight.at(minute - 1).in_tow[index]
+      or is_alongside(flight.at(minute).craft, flight.job.derelicts[index].orbit))
+}
+
+pub proof fn a_delivery_brings_everything_home(flight: Flight, minute: Int) {
+  require 0 <= minute <= flight.end(), flight.at(minute).status == :delivered
+
+  claim 0 < minute == flight.end() and is_alongside(flight.at(minute).craft, yard)
+  claim every index in 0..flight.job.derelicts.size { flight.at(minute).in_tow[index] }
 }
 
 fn finish_path(job: Job, plan: Plan, take path: List<State>) -> List<State> {

@@ -45,7 +45,14 @@ pub data State {
   status: Status = :under_way,
 }
 
-pub fn Job.launch(self) -> State { State { craft: Craft.on(yard, @start), fuel: @fuel } }
+pub fn Job.launch(self) -> State {
+  claim identical(result.craft, Craft.on(yard, @start)) and result.fuel == @fuel
+  claim not result.in_tow.has(true) and not result.has_flown_by and not result.has_run_dry
+  claim result.status == :under_way
+  claim never panics
+
+  State { craft: Craft.on(yard, @start), fuel: @fuel }
+}
 
 // The hull, the tank, the fuel in it and every derelict in tow.
 pub spec fn Job.weighs(self, state: State) -> Int {
@@ -134,6 +141,13 @@ fn Job.fire(self, state: State, burn: Burn) -> State {
   State { ..state, craft: state.craft.after_burn(burn, share), fuel: 0, has_run_dry: true }
 }
 
+pub spec fn Job.pushed(self, state: State, burn: Burn?) -> Craft {
+  planned = burn else return state.craft
+  (engine, mass) = (@tug.engine, @weighs(state))
+  if engine.fuel_for(planned.size(), mass) <= state.fuel { return state.craft.after_burn(planned) }
+  state.craft.after_burn(planned, F64(engine.strength_from(state.fuel, mass)) / F64(planned.size()))
+}
+
 // Fires the burn that's planned for `minute`, if there is one, and flies to the next minute.
 pub fn Job.step(self, state: State, minute: Int, burn: Burn?) -> State {
   // Fuel never comes from nowhere, coasting takes none, and a burn takes some.
@@ -159,11 +173,22 @@ pub fn Job.step(self, state: State, minute: Int, burn: Burn?) -> State {
     }
   }
 
-  claim if result.status == :delivered {
-    is_alongside(result.craft, yard) and every index in 0..@derelicts.size { result.in_tow[index] }
+  claim if result.status != :crashed {
+    (result.status == :delivered)
+      == (is_alongside(result.craft, yard)
+        and every index in 0..@derelicts.size { result.in_tow[index] })
+  }
+
+  claim if result.status != :crashed {
+    result.has_flown_by == (state.has_flown_by or @flyby == result.craft.body)
   }
 
   claim if result.status == :under_way { minute + 1 < @deadline }
+  claim if result.status == :overdue { minute + 1 >= @deadline }
+
+  // The tug gets the whole burn if it can pay, and otherwise the share that it does pay for. Then
+  // it coasts, and has crashed just when it meets the ground.
+  claim identical((result.craft, result.status == :crashed), @pushed(state, burn).coast())
 
   var next = if burn is some(planned) { @fire(state, planned) } else { state }
   (craft, has_crashed) = next.craft.coast()
