@@ -36,6 +36,11 @@ pub fn Books.worth(self) -> Int { @cash - @debt }
 
 pub fn Books.daily_interest(self) -> Credits { @interest(minutes_per_day) }
 
+// A 500th a day of the debt or the loan, whichever is less, rounded up to a whole credit.
+pub spec fn is_interest(amount: Int, debt: Int, minutes: Int) -> Bool {
+  (amount - 1) * 500 * 24 * 60 < min(debt, loan) * minutes <= amount * 500 * 24 * 60
+}
+
 fn Books.interest(self, minutes: Size) -> Credits {
   (min(@debt, loan) * minutes).ceil_div(interest_days * minutes_per_day)
 }
@@ -69,6 +74,25 @@ pub fn Mission.is_delivered(self) -> Bool { @flight.state().status == :delivered
 pub fn Mission.statement(self, books: Books) -> Statement {
   claim result.fee == if @flight.state().status == :delivered { @contract.pay.fee } else { 0 }
   claim if @flight.state().status != :delivered { result.total() < 0 }
+
+  // It's all for what has happened so far, and never for what's only planned.
+  spec so_far = @flight.path.value[@flight.now]
+  claim result.bonus
+    == if so_far.status == :delivered and so_far.has_flown_by { @contract.pay.bonus } else { 0 }
+  claim result.fuel == (@flight.job.fuel - so_far.fuel) * credits_per_kg
+  claim result.penalty
+    == if so_far.status == :delivered {
+      0
+    } else if so_far.status == :crashed {
+      repair_fee
+    } else {
+      rescue_fee
+    }
+
+  claim is_interest(result.interest, books.debt, @flight.now)
+
+  // A player who never left pays to be fetched, and for nothing else.
+  claim if @flight.now == 0 { result.total() == -rescue_fee }
 
   state = @flight.state()
   is_paid = @is_delivered()
@@ -140,7 +164,17 @@ pub fn Career.give_up(edit self) {
 pub fn Career.settle(edit self) {
   claim @mission is none and @books.tug == old @books.tug
   claim if old @mission is some(ended) {
-    @books.worth() == old @books.worth() + ended.statement(old @books).total()
+    bill = ended.statement(old @books)
+    balance = old @books.cash + bill.fee + bill.bonus - bill.fuel - bill.penalty - bill.interest
+    @books.worth() == old @books.worth() + bill.total()
+      and @books.cash == max(balance, 0)
+      and @books.debt == old @books.debt + max(-balance, 0)
+  }
+
+  claim if old @mission is some(ended) { @books.clock == old @books.clock + ended.flight.now }
+  claim if old @mission is some(ended) {
+    @books.deliveries
+      == old @books.deliveries + if ended.flight.state().status == :delivered { 1 } else { 0 }
   }
 
   ended = @mission.take() else panic("only a mission can be settled")
@@ -154,6 +188,17 @@ pub fn Career.wait_a_day(edit self) {
   require @mission is none
 
   claim @books.worth() == old @books.worth() - (old @books).daily_interest()
+  claim is_interest(
+    old @books.cash - old @books.debt - (@books.cash - @books.debt),
+    old @books.debt,
+    minutes_per_day,
+  )
+  claim @books == Books {
+    ..old @books,
+    cash: @books.cash,
+    debt: @books.debt,
+    clock: old @books.clock + minutes_per_day,
+  }
 
   @books.add(-@books.daily_interest())
   @books.clock += minutes_per_day
@@ -162,6 +207,8 @@ pub fn Career.wait_a_day(edit self) {
 pub fn Career.repay(edit self, most: Credits) {
   claim @books.worth() == old @books.worth()
   claim old @books.debt - @books.debt == min(most, min(old @books.cash, old @books.debt))
+  claim old @books.cash - @books.cash == old @books.debt - @books.debt
+  claim @books == Books { ..old @books, cash: @books.cash, debt: @books.debt }
 
   amount = min(most, min(@books.cash, @books.debt))
   @books.cash -= amount
@@ -173,6 +220,22 @@ pub type Refusal = has_the_best | too_dear
 
 // The tug with the next better part, and that part's price.
 pub fn upgrade(tug: Tug, part: Part) -> (Tug, Credits)? {
+  claim (result is none) == match part {
+    :engine => tug.engine == :comet
+    :tank => tug.tank == :reservoir
+  }
+
+  claim if result is some((better, price)) {
+    match part {
+      :engine => Int(better.engine) == Int(tug.engine) + 1
+        and better.tank == tug.tank
+        and price == better.engine.price
+      :tank => Int(better.tank) == Int(tug.tank) + 1
+        and better.engine == tug.engine
+        and price == better.tank.price
+    }
+  }
+
   match part {
     :engine => tug.engine.next().map(engine => (Tug { ..tug, engine }, engine.price))
     :tank => tug.tank.next().map(tank => (Tug { ..tug, tank }, tank.price))

@@ -21,6 +21,21 @@ test "a plan that would deliver earns nothing until it's flown" {
   expect statement.total() == -rescue_fee and books.deliveries == 0
 }
 
+test "giving up in mid-flight costs the burns that fired, and the minutes that went by" {
+  // The route's first two burns fire at minutes 60 and 499, and it would deliver at 1,059.
+  (minutes, fuel, interest) = each((60, 0, 5), (61, 318, 6), (499, 318, 42), (500, 570, 42))
+  (statement, books) = settled(sample_route(), minutes)
+  expect statement == Statement { fee: 0, bonus: 0, fuel, penalty: 500, interest }
+  expect books.clock == minutes and books.deliveries == 0
+  expect books.cash - books.debt == 1000 - 60_000 - 500 - fuel - interest
+}
+
+test "giving up before a crash costs the rescue, and not the repairs" {
+  (statement, books) = settled(crashing_plan(), 157)
+  expect statement.penalty == 500 and books.clock == 157
+  expect settled(crashing_plan(), 158).0.penalty == 2500
+}
+
 test "missing the deadline costs the rescue and the interest" {
   (statement, books) = settled(Map(), 9999)
   expect statement == Statement { fee: 0, bonus: 0, fuel: 0, penalty: 500, interest: 250 }
