@@ -18,7 +18,7 @@
 - Only one body pulls at a time: a moon within its sphere, and otherwise the planet. Moons, derelicts and the Yard keep to fixed orbits.
 - Catching and docking happen by themselves. A derelict can't be let go, and there's no pay for part of a job.
 - A burn that the fuel can't cover goes as far as the fuel does. An empty tank doesn't end the job.
-- A job fails by a crash, which costs 2,500 cr, or by the deadline or giving up, which cost 500 cr. It can't be tried again.
+- A job fails by a crash, which costs 2,500 cr, or by the deadline or giving up, which cost 500 cr. It can't be tried again, so giving up before the tug has left still moves the calendar by a minute.
 - The forecast runs to the end of the job, but the map draws only 1.2 laps past the cursor or the last burn, unless the rest ends in a crash.
 - Any edit or move of the cursor stops time. Unless the plan delivers, time also stops after the last burn, then at each event and at the cursor, and an hour before the end.
 - Undo goes back only as far as when time last ran, or the program started.

@@ -73,6 +73,14 @@ test "giving up asks first" {
   expect playing.press("\r").contains("cash 500 cr")
 }
 
+test "a job that's given up before the tug has left can't be tried again" {
+  var playing = game(Career.new(Books { seed: 1 }))
+  _ = playing.press("\r")
+  first = mission_of(playing.app.career).contract
+  expect playing.press("gy\r\r").contains("due in")
+  expect mission_of(playing.app.career).contract.job.derelicts != first.job.derelicts
+}
+
 test "after a failure the route can be watched, which earns nothing" {
   var playing = game_with_plan(crashing_plan())
   expect playing.press("gy").contains("The Yard's own route takes 17h39 and burns 1,185 kg")

@@ -117,6 +117,9 @@ pub type Career { pub readonly books: Books, pub readonly mission: Mission? }
       and current.contract.job.start == @books.clock
   }
 
+  // The calendar never goes back, so a job that has left the board stays off it.
+  claim every method { @books.clock >= old @books.clock }
+
 pub fn Career.new(books: Books) -> Career { Career { books, mission: none } }
 
 pub fn Career.board(self) -> Board {
@@ -171,7 +174,12 @@ pub fn Career.settle(edit self) {
       and @books.debt == old @books.debt + max(-balance, 0)
   }
 
-  claim if old @mission is some(ended) { @books.clock == old @books.clock + ended.flight.now }
+  claim if old @mission is some(ended) {
+    @books.clock == old @books.clock + max(ended.flight.now, 1)
+  }
+
+  // A contract can only be signed at its start, so this one can't be tried or paid again.
+  claim if old @mission is some(ended) { @books.clock > ended.contract.job.start }
   claim if old @mission is some(ended) {
     @books.deliveries
       == old @books.deliveries + if ended.flight.state().status == :delivered { 1 } else { 0 }
@@ -179,7 +187,9 @@ pub fn Career.settle(edit self) {
 
   ended = @mission.take() else panic("only a mission can be settled")
   @books.add(ended.statement(@books).total())
-  @books.clock += ended.flight.now
+
+  // If no time went by, the same board would be posted again.
+  @books.clock += max(ended.flight.now, 1)
   if ended.is_delivered() { @books.deliveries += 1 }
 }
 
