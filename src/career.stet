@@ -120,7 +120,17 @@ pub type Career { pub readonly books: Books, pub readonly mission: Mission? }
   // The calendar never goes back, so a job that has left the board stays off it.
   claim every method { @books.clock >= old @books.clock }
 
-pub fn Career.new(books: Books) -> Career { Career { books, mission: none } }
+  // Nothing else moves the tug, changes its path, or makes the player richer or poorer.
+  claim every method except [sign, fly, replan, give_up, settle] {
+    identical(@mission, old @mission)
+  }
+  claim every method except [settle, wait_a_day, buy] { @books.worth() == old @books.worth() }
+
+pub fn Career.new(books: Books) -> Career {
+  claim result.books == books and result.mission is none
+
+  Career { books, mission: none }
+}
 
 pub fn Career.board(self) -> Board {
   claim every offer in result.offers { @can_sign(offer.contract) or @mission is not none }
@@ -136,6 +146,11 @@ pub fn Career.sign(edit self, contract: Contract) {
   require @can_sign(contract)
 
   claim @books == old @books
+  claim @mission is some(signed)
+    and identical(signed.contract, contract)
+    and signed.flight.plan.is_empty()
+    and signed.flight.now == 0
+    and not signed.is_given_up
 
   @mission = Mission { contract, flight: Flight.new(contract.job) }
 }
@@ -143,12 +158,30 @@ pub fn Career.sign(edit self, contract: Contract) {
 pub fn Career.fly(edit self, minutes: Size) {
   claim @books == old @books
 
+  // The tug goes that far along the path that was forecast, and nothing else changes.
+  claim old @mission is some(was)
+    and @mission is some(current)
+    and identical(current, Mission { ..was, flight: current.flight })
+    and identical(current.flight.plan, was.flight.plan)
+    and identical(current.flight.path, was.flight.path)
+    and current.flight.now == min(was.flight.now + minutes, was.flight.end())
+
   edit current = @mission else panic("only a mission can be flown")
   current.flight.fly(minutes)
 }
 
 pub fn Career.replan(edit self, plan: Plan) {
   claim @books == old @books
+
+  // The flight gets just this plan, and its past stays as it was.
+  claim old @mission is some(was)
+    and @mission is some(current)
+    and identical(current, Mission { ..was, flight: current.flight })
+    and identical(current.flight.plan, plan)
+    and current.flight.now == was.flight.now
+    and every minute in 0..=was.flight.now {
+      identical(current.flight.path.value[minute], was.flight.path.value[minute])
+    }
 
   edit current = @mission else panic("only a mission has a plan")
 
@@ -158,6 +191,9 @@ pub fn Career.replan(edit self, plan: Plan) {
 
 pub fn Career.give_up(edit self) {
   claim @books == old @books
+  claim old @mission is some(was)
+    and @mission is some(current)
+    and identical(current, Mission { ..was, is_given_up: true })
 
   edit current = @mission else panic("only a mission can be given up")
   current.is_given_up = true

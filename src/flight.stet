@@ -75,6 +75,24 @@ pub proof fn a_delivery_brings_everything_home(flight: Flight, minute: Int) {
   claim every index in 0..flight.job.derelicts.size { flight.at(minute).in_tow[index] }
 }
 
+// So it can't matter how fast time ran, or which plans were tried along the way.
+pub proof fn the_job_and_the_plan_decide_the_path(one: Flight, other: Flight) {
+  require identical(one.job, other.job), identical(one.plan, other.plan)
+
+  claim identical(one.path.value, other.path.value)
+
+  paths_agree_until(one, other, min(one.end(), other.end()))
+}
+
+proof fn paths_agree_until(one: Flight, other: Flight, last: Int) {
+  require identical(one.job, other.job), identical(one.plan, other.plan)
+  require 0 <= last <= min(one.end(), other.end())
+
+  claim every minute in 0..=last { identical(one.path.value[minute], other.path.value[minute]) }
+
+  if last > 0 { paths_agree_until(one, other, last - 1) }
+}
+
 fn finish_path(job: Job, plan: Plan, take path: List<State>) -> List<State> {
   proved require follows_plan(job, plan, path)
 
