@@ -1,6 +1,7 @@
 // Whether time is running, how fast, and how far it may run.
 import ./flight { Flight }
 import ./forecast
+import ./job { State }
 
 // At each beat, this many minutes go by.
 pub table Warp | title: Str | beat: Duration | minutes: Size {
@@ -22,9 +23,23 @@ pub type Throttle {
   pub readonly mode: Mode = :paused,
   // The player has been asked about a crash, and has said yes, since time last stopped.
   pub readonly accepts_crash: Bool = false,
+  // The path that the player was asked about. A yes holds for no other.
+  pub readonly shown: Frozen<List<State>>? = none,
 }
+  // A yes lasts only until time stops.
+  claim if @accepts_crash { @mode is :running(_) }
 
-pub fn Throttle.new() -> Throttle { Throttle {} }
+  // Only `say_yes` gives a yes, and only `start` asks a question or says what it's about.
+  claim every method except [say_yes] { old @accepts_crash or not @accepts_crash }
+  claim every method except [start] {
+    identical(@shown, old @shown) and (old @mode is :asking(_) or @mode is not :asking(_))
+  }
+
+pub fn Throttle.new() -> Throttle {
+  claim result.mode == :paused
+
+  Throttle {}
+}
 
 pub fn Throttle.is_running(self) -> Bool { @mode is :running(_) }
 
@@ -42,23 +57,43 @@ pub fn Throttle.pause(edit self) {
 pub fn Throttle.start(edit self, flight: Flight, cursor: Int) {
   claim not @accepts_crash
   claim @is_running() == (flight.outcome().status != :crashed)
+  claim if flight.outcome().status == :crashed {
+    @mode is :asking(_) and @shown is some(path) and identical(path, flight.path)
+  }
+
+  // There's somewhere to run to.
+  claim if @mode is :asking(until) | :running(until) { flight.is_over() or until > flight.now }
 
   until = next_stop(flight, cursor)
   @mode = if flight.outcome().status == :crashed { :asking(until) } else { :running(until) }
-  @accepts_crash = false
+  (@accepts_crash, @shown) = (false, flight.path)
 }
 
 pub fn Throttle.say_yes(edit self) {
+  claim if old @mode is :asking(until) {
+    @mode == :running(until) and @accepts_crash
+  } else {
+    identical(self, old self)
+  }
+
   if @mode is :asking(until) { (@mode, @accepts_crash) = (:running(until), true) }
 }
 
 // Returns how many minutes to fly at this beat, and pauses if they reach the stop.
 pub fn Throttle.beat(edit self, flight: Flight) -> Size {
   claim if flight.outcome().status == :crashed and not old @accepts_crash { result == 0 }
+  claim if flight.outcome().status == :crashed and old @shown != flight.path { result == 0 }
   claim if not (old self).is_running() { result == 0 }
 
+  // Otherwise time does run, at the chosen speed.
+  claim if old @mode is :running(until)
+      and (flight.outcome().status != :crashed
+        or (old @accepts_crash and old @shown == flight.path)) {
+    result == max(0, min(until - flight.now, @warp.minutes))
+  }
+
   :running(until) = @mode else return 0
-  is_allowed = flight.outcome().status != :crashed or @accepts_crash
+  is_allowed = flight.outcome().status != :crashed or (@accepts_crash and @shown == flight.path)
   minutes = if is_allowed { (until - flight.now).clamp(0, @warp.minutes) } else { 0 }
   if minutes == 0 or flight.now + minutes == until { @pause() }
   minutes

@@ -36,6 +36,24 @@ test "time doesn't run toward a crash until the player says yes, each time" {
   expect throttle.mode is :asking(_)
 }
 
+test "a yes to one crash doesn't hold for another" {
+  var throttle = Throttle.new()
+  throttle.start(Flight.new(sample_job(), crashing_plan()), 0)
+  throttle.say_yes()
+  other = Flight.new(sample_job(), Map.of_pairs([(60, Burn { forward: -5001 })]))
+  expect other.outcome().status == :crashed
+  expect throttle.beat(other) == 0 and not throttle.is_running()
+}
+
+test "a yes counts for nothing unless the question is open" {
+  var throttle = Throttle.new()
+  crashing = Flight.new(sample_job(), crashing_plan())
+  throttle.start(crashing, 0)
+  if each(false, true) { throttle.pause() } else { throttle.start(Flight.new(sample_job()), 0) }
+  throttle.say_yes()
+  expect not throttle.accepts_crash and throttle.beat(crashing) == 0
+}
+
 test "time stops if a crash appears while it's running" {
   var throttle = Throttle.new()
   throttle.start(Flight.new(sample_job()), 0)
