@@ -7,6 +7,7 @@ import ./help
 import ./office { Office }
 import ./replay { Replay }
 import ./show { caution }
+import ./throttle { Throttle }
 import ./widgets { is_typed }
 
 // Every screen but the office is about the career's mission.
@@ -30,6 +31,27 @@ fn mission_of(career: Career) -> read Mission {
 // Draws the screen and handles its keys. This runs several times for each event, so the state may
 // change only in answer to a key or a timer.
 pub fn App.run(edit self) {
+  // The tug flies only the minutes that the throttle has just given out for its own flight.
+  claim Career.fly.calls.size <= 1
+  claim before Career.fly(career, minutes) {
+    career.mission is some(mission)
+      and last Throttle.beat(_, flight) returned allowed
+      and allowed == minutes
+      and identical(flight, mission.flight)
+  }
+
+  // Nothing but the player's y says yes to a crash, or gives up a job.
+  claim before Throttle.say_yes(_) {
+    last ui.is_pressed(key, _, _) returned true and key == :char('y')
+  }
+
+  claim before Career.give_up(_) {
+    last ui.is_pressed(key, _, _) returned true and key == :char('y')
+  }
+
+  // The career is never started afresh.
+  claim Career.new never called
+
   is_done = match edit @screen {
     :office(desk) => run_office(edit desk, edit @career)
     :flying(cockpit) => run_flight(edit cockpit, edit @career, edit @dialog)

@@ -141,6 +141,8 @@ const edit_keys: List<(Char, Edit)> = [
 // Handles the keys that change the plan. Each stops time, so that the player sees the new path
 // before the tug takes it.
 pub fn Cockpit.plan(edit self, flight: Flight) -> Request? {
+  claim if result is some(request) { request is :replan(_) and @throttle.mode == :paused }
+
   plan = @edited_plan(flight) catch refusal {
     @refusal = refusal
     return none
