@@ -16,10 +16,21 @@ type Screen = office(Office) | flying(Cockpit) | debrief | replay(Replay)
 type Dialog = give_up | help(help.Page)
 
 pub type App { pub readonly career: Career, screen: Screen, dialog: Dialog? = none }
+  claim suits(@screen, @career)
+
+spec fn suits(screen: Screen, career: Career) -> Bool {
+  match screen {
+    :office(_) => career.mission is none
+    :flying(_) => career.mission is some(mission) and not mission.is_over()
+    :debrief | :replay(_) => career.mission is some(mission) and mission.is_over()
+  }
+}
 
 pub fn App.new(career: Career) -> App { App { career, screen: screen_for(career) } }
 
 fn screen_for(career: Career) -> Screen {
+  claim suits(result, career)
+
   mission = career.mission else return :office(Office.new(career))
   if mission.is_over() { :debrief } else { :flying(Cockpit.new(mission.flight)) }
 }
@@ -49,13 +60,20 @@ pub fn App.run(edit self) {
     last ui.is_pressed(key, _, _) returned true and key == :char('y')
   }
 
+  // A job that's over isn't flown any further, and one that isn't can't be settled.
+  claim before Career.fly(career, _) { career.mission is some(mission) and not mission.is_over() }
+  claim before Career.settle(career) { career.mission is some(mission) and mission.is_over() }
+
   // The career is never started afresh.
   claim Career.new never called
 
   is_done = match edit @screen {
     :office(desk) => run_office(edit desk, edit @career)
     :flying(cockpit) => run_flight(edit cockpit, edit @career, edit @dialog)
-    :debrief => @run_debrief()
+    :debrief => {
+      @run_debrief()
+      false
+    }
     :replay(playing) => playing.run()
   }
 
@@ -73,14 +91,20 @@ fn App.open_help(edit self) {
   @dialog = :help(if @screen is :office(_) { :lessons } else { :keys })
 }
 
-// This and the next two return true when it's time for another screen.
+// This and the next return true when it's time for another screen.
 fn run_office(edit desk: Office, edit career: Career) -> Bool {
+  claim result or identical(career.mission, old career.mission)
+
   contract = desk.run(edit career) else return false
   career.sign(contract)
   true
 }
 
 fn run_flight(edit cockpit: Cockpit, edit career: Career, edit dialog: Dialog?) -> Bool {
+  proved require career.mission is some(mission) and not mission.is_over()
+
+  claim career.mission is some(mission) and result == mission.is_over()
+
   flight = mission_of(career).flight
   cockpit.draw(flight, show.names(flight.job))
   cockpit.draw_advice(flight)
@@ -101,13 +125,16 @@ fn run_flight(edit cockpit: Cockpit, edit career: Career, edit dialog: Dialog?) 
   mission_of(career).is_over()
 }
 
-fn App.run_debrief(edit self) -> Bool {
+fn App.run_debrief(edit self) {
+  proved require @screen is :debrief
+
   mission = mission_of(@career)
   debrief.draw(mission, @career.books)
   if is_typed("r") { @screen = :replay(Replay.new(mission.contract)) }
-  if not ui.is_pressed(:enter) { return false }
-  @career.settle()
-  true
+  if ui.is_pressed(:enter) {
+    @career.settle()
+    @screen = screen_for(@career)
+  }
 }
 
 fn App.ask_about_giving_up(edit self) {
