@@ -35,6 +35,11 @@ fn Game.fly(edit self, keys: Str) -> Text {
   screen
 }
 
+// The rows of a debrief that end in an amount, with single spaces.
+fn amounts(screen: Str) -> List<Text> {
+  screen.lines().map(row => row.words().list().join(" ")).filter(row => row.ends_with(" cr"))
+}
+
 test "signing leads to the cockpit" {
   var playing = game(Career.new(Books { seed: 1 }))
   expect playing.press("\r").contains("due in") and playing.app.career.mission is not none
@@ -73,6 +78,45 @@ test "giving up asks first" {
   expect playing.press("\r").contains("cash 500 cr")
 }
 
+test "giving up in mid-flight books what the debrief shows, at the minute that it shows" {
+  var playing = game_with_plan(sample_route())
+  _ = playing.press("> ")
+  for _ in 0..10 {
+    playing.session.advance(50ms)
+    _ = playing.press("")
+  }
+
+  _ = playing.press("g")
+  playing.session.advance(1s)
+  debrief = playing.press("y")
+  expect debrief.contains("You gave up at 2h00")
+  expect amounts(debrief) == [
+    "Fuel burned -318 cr",
+    "Rescue and repairs -500 cr",
+    "Interest on the loan -10 cr",
+    "Total -828 cr",
+  ]
+  _ = playing.press("\r")
+  expect playing.app.career.books == Books { seed: 1, clock: 120, cash: 172 }
+}
+
+test "a delivery books what the debrief shows" {
+  var playing = game_with_plan(sample_route())
+  expect amounts(playing.fly(">>> "))
+    == ["Fee 3,000 cr", "Fuel burned -1,185 cr", "Interest on the loan -89 cr", "Total 1,726 cr"]
+  expect playing.press("\r").contains("cash 2,726 cr")
+}
+
+test "a flight that was left on its way to a crash is asked about again" {
+  var playing = game_with_plan(crashing_plan())
+  _ = playing.press(" y")
+  playing.session.advance(50ms)
+  expect playing.press("").contains("now 0h03")
+
+  var resumed = game(save.decode(save.encode(playing.app.career)))
+  expect resumed.fly(" ").contains("Fly it anyway?")
+}
+
 test "a job that's given up before the tug has left can't be tried again" {
   var playing = game(Career.new(Books { seed: 1 }))
   _ = playing.press("\r")
@@ -106,7 +150,7 @@ test "whatever is pressed, the past stands, no crash comes unasked, and the care
   inputs: List<Input>,
 ) {
   var playing = game_with_plan(sim.one_of([Map<Int, Burn>(), sample_route(), crashing_plan()]))
-  var has_said_yes = false
+  var accepted: Plan? = none  // the plan that was on the screen at the last yes
   _ = playing.press("")
   for input in inputs.first_items(25) {
     before = playing.app.career.mission
@@ -114,7 +158,7 @@ test "whatever is pressed, the past stands, no crash comes unasked, and the care
       :key(choice, times) => {
         events = playing.session.active_events().filter(event => not event is :key(:char('q'), _))
         event = events[choice % events.size]
-        if event is :key(:char('y'), _) { has_said_yes = true }
+        if event is :key(:char('y'), _) { accepted = before?.flight.plan }
         for _ in 0..=times % 3 { playing.session.send_event(event) }
       }
       :beats(count) => for _ in 0..count % 6 {
@@ -131,7 +175,7 @@ test "whatever is pressed, the past stands, no crash comes unasked, and the care
       expect later.flight.at(earlier.flight.now) == earlier.flight.state()
       if input is :beats(_) {
         expect later.flight.state() == earlier.flight.at(later.flight.now)
-        if earlier.flight.outcome().status == :crashed and not has_said_yes {
+        if earlier.flight.outcome().status == :crashed and accepted != earlier.flight.plan {
           expect later.flight.now == earlier.flight.now
         }
       }

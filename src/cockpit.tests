@@ -85,6 +85,46 @@ test "a crash is shown, and flown only after a yes" {
   expect at.flight.now == 15
 }
 
+test "an edit after a yes is asked about afresh, and the question gives the new crash" {
+  var at = rig(crashing_plan())
+  expect at.press(" ").contains("This path hits Ondra in 2h38.")
+  _ = at.press("y")
+  at.wait(5)
+  _ = at.press("s")
+  at.wait(5)
+  expect at.press(" ").contains("This path hits Ondra in {show.duration(at.flight.end() - 15)}.")
+  at.wait(5)
+  expect at.flight.now == 15 and at.flight.end() != 158
+}
+
+test "the plan can't be changed behind the question" {
+  var at = rig(crashing_plan())
+  expect at.press(" wsadbmoxu.,\t").contains("Fly it anyway?") and at.flight.plan == crashing_plan()
+}
+
+test "just the paths that crash are marked and asked about, however far off the crash is" (
+  minute: u16,
+  forward: i16,
+  outward: i16,
+) {
+  var at =
+    rig(Map.of_pairs([(minute % 3000, Burn { forward: forward % 9000, outward: outward % 9000 })]))
+  is_doomed = at.flight.outcome().status == :crashed
+  screen = at.press("")
+
+  // on the map, the list and the advice
+  expect screen.count("CRASH") == if is_doomed { 3 } else { 0 }
+  expect at.press(" ").contains("Fly it anyway?") == is_doomed
+}
+
+test "undo doesn't reach back past when time last ran" {
+  var at = rig()
+  _ = at.press("w ")
+  at.wait(1)
+  expect at.press("u").contains("There's nothing to undo") and at.flight.now == 1
+  expect at.flight.plan == Map.of_pairs([(0, Burn { forward: 100 })])
+}
+
 test "zooming changes the scale, and z puts it back" {
   var at = rig()
   before = at.press("")
