@@ -16,7 +16,74 @@ ImpossibleMission is Shown {
   fn text(self) -> LogLine { "its job isn't one that could have been signed and flown" }
 }
 
+// Whatever the player was doing, they get the same career back, down to the last bit of its path.
+pub proof fn a_career_reads_back(career: Career) {
+  claim identical(decode(encode(career).bytes), career)
+}
+
+spec fn Saved.describes(self, career: Career) -> Bool {
+  mission = @mission else return @books == career.books and career.mission is none
+  @books == career.books
+    and career.mission is some(current)
+    and identical(mission.job, current.contract.job)
+    and identical(mission.route, current.contract.route)
+    and mission.pay == current.contract.pay
+    and identical(mission.plan, current.flight.plan)
+    and mission.now == current.flight.now
+    and mission.is_given_up == current.is_given_up
+}
+
+proof fn what_is_saved_is_enough(saved: Saved, one: Career, other: Career) {
+  require saved.describes(one), saved.describes(other)
+
+  claim identical(one, other)
+
+  if one.mission is some(first) and other.mission is some(second) {
+    flight.the_job_and_the_plan_decide_the_path(first.flight, second.flight)
+  }
+}
+
+proof fn a_copy_is_the_same(read: Saved, written: Saved) {
+  require json.is_copy(read, written)
+
+  claim identical(read, written)
+
+  maps_go_by_entries()
+}
+
 pub fn encode(career: Career) -> Text {
+  claim json.means_as_saved(result, Saved.of(career))
+
+  json.encode(Saved.of(career)) + "\n"
+}
+
+pub fn decode(bytes: [u8]) -> Career {
+  claim every original: Career {
+    if is_utf8(bytes) and json.means_as_saved(bytes, Saved.of(original)) {
+      succeeds and identical(result, original)
+    }
+  }
+
+  proof maps_go_by_entries()
+  saved = json.decode_saved<Saved>(bytes)
+  prove every original: Career {
+    if is_utf8(bytes) and json.means_as_saved(bytes, Saved.of(original)) {
+      saved.describes(original)
+    }
+  } by {
+    if is_utf8(bytes) and json.means_as_saved(bytes, Saved.of(original)) {
+      prove json.is_copy(saved, Saved.of(original))
+      a_copy_is_the_same(saved, Saved.of(original))
+      prove Saved.of(original).describes(original)
+    }
+  }
+
+  saved.career()
+}
+
+fn Saved.of(career: Career) -> Saved {
+  claim result.describes(career)
+
   mission = career.mission.map(current => SavedMission {
     job: current.contract.job,
     route: current.contract.route,
@@ -26,21 +93,41 @@ pub fn encode(career: Career) -> Text {
     is_given_up: current.is_given_up,
   })
 
-  json.encode(Saved { books: career.books, mission }) + "\n"
+  Saved { books: career.books, mission }
 }
 
-pub fn decode(bytes: [u8]) -> Career {
-  saved = json.decode_saved<Saved>(bytes)
-  var career = Career.new(saved.books)
-  if saved.mission is some(mission) {
+fn Saved.career(self) -> Career {
+  claim every original: Career {
+    if @describes(original) { succeeds and identical(result, original) }
+  }
+
+  var career = Career.new(@books)
+  if @mission is some(mission) {
     signed = Contract.certify(mission.job, mission.route, mission.pay)
       else fail ImpossibleMission {}
     if not career.can_sign(signed) { fail ImpossibleMission {} }
     career.sign(signed)
     career.replan(mission.plan)
+    prove every original: Career {
+      if @describes(original) and original.mission is some(was) and career.mission is some(again) {
+        was.flight.end() == again.flight.end()
+      }
+    } by {
+      if @describes(original) and original.mission is some(was) and career.mission is some(again) {
+        flight.the_job_and_the_plan_decide_the_path(was.flight, again.flight)
+      }
+    }
+
     career.fly(mission.now)
     if mission.is_given_up { career.give_up() }
     if career.mission?.flight.now != mission.now { fail ImpossibleMission {} }
+  }
+
+  prove @describes(career)
+  prove every original: Career {
+    if @describes(original) { identical(career, original) }
+  } by {
+    if @describes(original) { what_is_saved_is_enough(self, career, original) }
   }
 
   career
