@@ -1,5 +1,6 @@
 import ./craft { Burn }
 import ./samples { sample_career, sample_route }
+import ./tug { Tug }
 
 test "a career between jobs reads back" (books: Books) {
   expect decode(encode(Career.new(books))) == Career.new(books)
@@ -12,6 +13,24 @@ test "a flight reads back, down to the last bit of its path" (minute: u8, burn: 
   career.fly(flown)
   if each(false, true) { career.give_up() }
   expect decode(encode(career)) == career
+}
+
+// The first version of the game wrote this. Players have such files, so never write it again to
+// make the test pass.
+const mid_job: [u8] = embed "golden/mid_job.json"
+
+test "an old save, on the way back from Brume, is still flown as it was" {
+  career = decode(mid_job)
+  tug = Tug { engine: :comet, tank: :reservoir }
+  expect career.books
+    == Books { seed: 1, clock: 5000, cash: 4321, debt: 12_345, tug, deliveries: 20 }
+
+  flight = (career.mission else panic("it has a job")).flight
+  expect flight.now == 5217 and flight.state().in_tow == [true, true, false]
+  expect flight.state().fuel == 1463 and flight.job.mass(flight.state()) == 13_663
+  expect flight.state().craft.altitude().is_near(4044.0, 0.5)
+  expect flight.outcome().status == :delivered
+  expect flight.end() == 5695 and flight.outcome().fuel == 411
 }
 
 test "a job that couldn't be signed or flown is refused" {
