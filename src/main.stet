@@ -25,6 +25,10 @@ const time_to_stop = 5s
 
 const save_interval = 1s
 
+// Nothing is saved without the lock, or over a file that couldn't be read.
+claim before io.save(_, _, _) { claim_folder returned _ and load returned _ }
+claim never uses files except [files.read, claim_folder, io.save]
+
 type Failure { message: LogLine }
 
 // `saved` is what the file holds, and `warning` says why that's out of date.
@@ -46,6 +50,10 @@ fn claim_folder(folder: Path) -> io.Lock {
 }
 
 fn load(file: Path) -> Career? {
+  // Only a file that isn't there counts as no career.
+  claim if succeeds and result is none { io.read(file, _) failed io.Error { reason: :missing, .. } }
+  claim if succeeds and result is not none { save.decode returned _ }
+
   bytes = io.read(file) catch io.Error { reason: :missing, .. } { return none }
   save.decode(bytes) catch e {
     fail Failure {

@@ -4,6 +4,7 @@ import server/scenarios {
   HostProcess, becomes_true, power_loss, read_file, run_command, set_disk_fault, start_command,
   wait, write_file,
 }
+import ./samples
 
 const file = "game/career.json"
 
@@ -66,6 +67,60 @@ test "a second game on the same career is refused" with scenarios {
     press(first, "p", "owed 59,000 cr")
     expect quit(first) == 0
     _ = start_game("owed 59,000 cr")
+  })
+}
+
+test "whatever fails during a save, the career is the old one or the new one" with scenarios {
+  on_a_machine(() => {
+    game = start_game()
+    wait(2s)
+    exit_code = simulate(() => {
+      game.type_text("p")
+      wait(2s)
+      quit(game)
+    })
+
+    game.signal(:kill)
+    power_loss()
+    shown = screen(start_game())
+    is_repaid = shown.contains("cash 0 cr   owed 59,000 cr")
+    expect is_repaid or (exit_code != 0 and shown.contains("cash 1,000 cr   owed 60,000 cr"))
+  })
+}
+
+test "the career is saved while a dialog is open" with scenarios {
+  on_a_machine(() => {
+    press(start_game(), "p?", "CATCHING")
+    wait(2s)
+    power_loss()
+    _ = start_game("owed 59,000 cr")
+  })
+}
+
+test "with no folder named, the career is kept in the user's data folder" with scenarios {
+  (settings, kept) = each(
+    (["HOME=/ann", "LANG=C"], "/ann/.local/share/salvage/career.json"),
+    (["HOME=/ann", "XDG_DATA_HOME=/data"], "/data/salvage/career.json"),
+  )
+  scenarios.run(main, autostart: false, settings: settings, () => {
+    game = start_command("", has_terminal: true)
+    press(game, "p", "owed 59,000 cr")
+    expect quit(game) == 0 and (read_file(kept) else "").contains(`"debt":59000`)
+  })
+}
+
+test "a career that's cut short, impossible or from a later version is left alone" with scenarios {
+  whole = save.encode(samples.sample_career())
+  damaged = each(
+    "",
+    copy whole[..whole.size / 2],
+    whole.replace(`"fuel":1400`, `"fuel":900`),
+    whole.replace(`"seed"`, `"crew":2,"seed"`),
+  )
+  on_a_machine(() => {
+    write_file(file, damaged)
+    result = run_command("game", has_terminal: true)
+    expect result.exit_code == 1 and read_file(file) == damaged
   })
 }
 

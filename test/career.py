@@ -125,6 +125,16 @@ def do_a_first_job():
     assert books["deliveries"] == 1 and books["cash"] > 2000, books
 
 
+def close_the_window():
+    game = Game("closed", "--seed", "1")
+    game.wait_for("Above the Yard")
+    game.press_until("p", "owed 59,000 cr")
+    os.close(game.keyboard)
+    game.program.wait(30)
+    with open("closed/career.json") as file:
+        assert json.load(file)["books"]["debt"] == 59000
+
+
 def watch_the_longest_job_on_a_large_screen():
     os.mkdir("veteran")
     with open("veteran/career.json", "w") as file:
@@ -145,4 +155,5 @@ def watch_the_longest_job_on_a_large_screen():
 
 
 do_a_first_job()
+close_the_window()
 watch_the_longest_job_on_a_large_screen()
