@@ -140,6 +140,9 @@ pub fn post(seed: Int, start: Time, deliveries: Int, tug: Tug) -> Board {
     offer.contract.job.tug == tug and offer.contract.job.start == start
   }
 
+  claim result.offers.size <= max_offers
+  claim every offer in result.offers { offer.kind.experience <= deliveries }
+
   var board = Board {}
   for index, kind in reverse Kind.all {
     if kind.experience > deliveries or board.offers.size == max_offers { continue }

@@ -20,6 +20,12 @@ test "every kind of job gets a route that delivers, on most of its budget" {
   expect 0 < flight.outcome().fuel < offered.job.fuel / 3
   expect flight.outcome().has_flown_by == (offered.pay.bonus > 0)
 
+  // The terms are as NOTES.md gives them, rounded up to 10 kg and to an hour.
+  needed = contract.least_fuel(offered.job, offered.route) else panic("it's certified")
+  expect needed * 112 / 100 <= offered.job.fuel < needed * 140 / 100 + 10
+  expect 0 <= offered.job.deadline - (lead.minutes * 3 / 2 + 720) < 60
+  expect offered.pay.fee == kind.fee + offered.job.derelicts.sum(derelict => derelict.mass) / 2
+
   // Each derelict is where the tug's own gravity would have taken it.
   for derelict in offered.job.derelicts {
     var craft = Craft.on(derelict.orbit, start)
