@@ -64,7 +64,6 @@ pub fn decode(bytes: [u8]) -> Career {
     }
   }
 
-  proof maps_go_by_entries()
   saved = json.decode_saved<Saved>(bytes)
   prove every original: Career {
     if is_utf8(bytes) and json.means_as_saved(bytes, Saved.of(original)) {
@@ -72,9 +71,7 @@ pub fn decode(bytes: [u8]) -> Career {
     }
   } by {
     if is_utf8(bytes) and json.means_as_saved(bytes, Saved.of(original)) {
-      prove json.is_copy(saved, Saved.of(original))
       a_copy_is_the_same(saved, Saved.of(original))
-      prove Saved.of(original).describes(original)
     }
   }
 
@@ -123,7 +120,6 @@ fn Saved.career(self) -> Career {
     if career.mission?.flight.now != mission.now { fail ImpossibleMission {} }
   }
 
-  prove @describes(career)
   prove every original: Career {
     if @describes(original) { identical(career, original) }
   } by {

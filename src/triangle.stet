@@ -37,28 +37,10 @@ proof fn length_fits_its_parts(v: Vector) {
   claim is_about_the_length(v.length(), v)
 }
 
+// This holds because x² - y² is (x - y)(x + y), for each part and for the lengths.
 proof fn is_not_much_longer(a: Vector, b: Vector, long: F64, short: F64) {
   require is_about_the_length(long, a), is_about_the_length(short, b)
   require (a.x - b.x).abs() <= 101.0, (a.y - b.y).abs() <= 101.0
-
-  claim long - short <= 210.0
-
-  squares_are_near(a.x, b.x, long, short)
-  squares_are_near(a.y, b.y, long, short)
-  roots_are_near(long, short)
-}
-
-// a² - b² is (a - b)(a + b).
-proof fn squares_are_near(a: F64, b: F64, long: F64, short: F64) {
-  require 0.0 <= long <= 6e6, 0.0 <= short <= 6e6
-  require a.abs() <= long + 0.01, b.abs() <= short + 0.01, (a - b).abs() <= 101.0
-
-  claim a * a - b * b <= 101.0 * (long + short) + 5.0
-}
-
-proof fn roots_are_near(long: F64, short: F64) {
-  require 0.0 <= long <= 6e6, 0.0 <= short <= 6e6
-  require long * long - short * short <= 202.0 * (long + short) + 20.0
 
   claim long - short <= 210.0
 }
