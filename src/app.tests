@@ -4,6 +4,7 @@ import ./craft { Burn }
 import ./flight { Plan }
 import ./samples { crashing_plan, sample_career, sample_route }
 import ./save
+import ./tug { Tug }
 
 type Game { app: App, session: ui.Session }
 
@@ -107,6 +108,17 @@ test "a delivery books what the debrief shows" {
   expect playing.press("\r").contains("cash 2,726 cr")
 }
 
+test "a flyby's bonus is on the debrief" {
+  var career = Career.new(Books { seed: 1, deliveries: 4, tug: Tug { tank: :cistern } })
+  offer = career.board().offers.first_where(each => each.kind == :pell_slingshot)
+    else panic("it isn't offered")
+  career.sign(offer.contract)
+  career.replan(offer.contract.route)
+  career.fly(offer.contract.job.deadline)
+  var playing = game(career)
+  expect amounts(playing.press("")).has("Flyby bonus 4,000 cr")
+}
+
 test "a flight that was left on its way to a crash is asked about again" {
   var playing = game_with_plan(crashing_plan())
   _ = playing.press(" y")
@@ -132,6 +144,7 @@ test "after a failure the route can be watched, which earns nothing" {
   expect playing.press("rwx").contains("This route delivers at 17h39")
   expect playing.fly(">>>").contains("Delivered at 17h39, with 215 kg to spare")
   expect playing.press("r").contains("now 0h00")
+  expect playing.fly(">>>").contains("Delivered at 17h39, with 215 kg to spare")
   expect playing.press("\r").contains("You gave up") and playing.app.career == before
 }
 

@@ -43,6 +43,13 @@ test "outward is away from the body, whichever way the craft goes around" {
   expect craft.after_burn(Burn { outward: 1000 }).motion.velocity.x.is_near(0.1, 1e-9)
 }
 
+test "a circling burn keeps the craft going the same way around" {
+  craft = placed(planet, vec2(6000.0, 0.0), vec2(0.1, each(0.8, -0.8)))
+  circling = craft.after_burn(craft.circling_burn() else panic("no burn"))
+  expect circling.is_clockwise() == craft.is_clockwise()
+  expect circling.conic().low.is_near(6000.0, 2.0)
+}
+
 test "a burn's size is rounded up" {
   expect Burn { forward: -30, outward: 40 }.size() == 50
   expect Burn { forward: 1, outward: 1 }.size() == 2

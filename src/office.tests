@@ -28,6 +28,19 @@ test "the board lists the offers, and Enter signs the chosen one" {
   expect at.signed == second
 }
 
+test "an offer's row gives the terms that it was certified on" {
+  var at = visit(Books { seed: 1 })
+  row = at.press("").lines().first_where(line => line.contains("Above the Yard")) else ""
+  offered = at.office.board.offers[0].contract
+  terms = [
+    show.kg(offered.job.derelicts[0].mass),
+    show.kg(offered.job.fuel),
+    show.duration(offered.job.deadline),
+    show.credits(offered.pay.fee),
+  ]
+  expect row.words().list().join(" ").ends_with(terms[..].join(" "))
+}
+
 test "a new part brings the jobs that were out of reach, certified for the new tug" {
   var at = visit(Books { seed: 1, cash: 2500, deliveries: 4 })
   expect at.press("").contains("you'd also be offered")
@@ -47,6 +60,13 @@ test "the loan is repaid by the thousand, or with all the cash" {
 test "waiting moves the calendar" {
   var at = visit(Books { seed: 1 })
   expect at.press("n").contains("day 2")
+}
+
+test "whatever is done in the office, every offer on the board can still be signed" {
+  var at = visit(Books { seed: 1, cash: 20_000 })
+  _ = at.press(each("e", "t", "p", "P", "n"))
+  expect at.office.board.offers.size == 2
+  expect at.office.board.offers.all(offer => at.career.can_sign(offer.contract))
 }
 
 test "an empty board can't be signed" {
