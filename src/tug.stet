@@ -49,6 +49,7 @@ pub fn Engine.strength_from(self, fuel: Size, mass: Size) -> Size {
   require fuel < mass
 
   claim @fuel_for(result, mass) <= fuel
+  claim @fuel_for(result + 1, mass) > fuel
 
   2 * @exhaust * fuel / (2 * mass - fuel)
 }
