@@ -90,9 +90,10 @@ test "a crash is marked where it happens" {
 }
 
 test "a path that crashes beyond the horizon is drawn on to its crash" {
-  // This burn reaches Pell's orbit, and the moon makes the tug crash some laps later.
-  plan = Map.of_pairs([(60, Burn { forward: 2300 })])
-  flight = Flight.new(Job { ..sample_job(), deadline: 9000 }, plan)
+  // These burns reach Pell's orbit, and the moon makes the tug crash some laps later. After the
+  // second, it first throws the tug well off the lap that's drawn anyway.
+  plan = Map.of_pairs([(60, Burn { forward: each(2300, 2320) })])
+  flight = Flight.new(Job { ..sample_job(), deadline: 20_000 }, plan)
   expect flight.outcome().status == :crashed and forecast.horizon(flight, 0) < flight.end() - 500
   dotted = cells_where(
     flight,
