@@ -25,13 +25,16 @@ If it goes wrong, `g` gives up, and `r` then shows a route that works.
 
 ## What's proved
 
-- **The forecast is the flight.** The path follows from your burns minute by minute, to the end of the job. Running time by any amount only moves the tug along it, and a new plan leaves the past as it was.
-- **A crash can't hide beyond the forecast.** It's always the last of the events ahead, and the time control gives out no minutes toward one until it has been accepted. Spotting the impact, drawing it and asking you are only tested.
-- **Every contract can be done.** Its route is flown by the player's own rules before it can exist, so this is checked each time. The route delivers by the deadline, on a budget that fits your tank, and it's the one you watch. That routes are found at all is only tested.
-- **A catch needs position and speed,** within 100 km and 10 m/s, and a delivery needs the same at the Yard with every derelict in tow. Working out where things are is only tested.
-- **Fuel never goes up in flight,** any burn takes some while there's some to take, and more mass never makes a burn cheaper. That a derelict's mass is counted is only tested.
-- **Money adds up.** A fee is on the statement only for a delivery, and settling changes what you're worth by the statement's total and ends the job. Repaying changes it by nothing, and a part costs its price in cash. The amounts of fuel bills, bonuses and interest are only tested.
+The proofs are about calls that return. Overflow and the like aren't ruled out, but are checked as the game runs.
+
+- **The forecast is the flight.** The path follows from the job and your burns, minute by minute to the job's end, and from nothing else. Running time by any amount only moves the tug along it, and a new plan leaves the past as it was. That holds for the career that the screens fly, and a job that's over is flown no further. That a new plan keeps the burns that have fired is checked at each edit. Turning keys into plans, and drawing the path, are only tested.
+- **You fly toward a crash only after saying yes to it.** A crash is always the last of the events ahead. The tug flies only the minutes that the time control gives out, and that gives none toward a crash without a yes for that very path. A yes comes only from pressing `y` while the question is open, and lasts only until time stops. Spotting the impact, marking it and drawing the question are only tested.
+- **Every contract can be done.** Its route is flown by the player's own rules before it can exist, so this is checked each time. The route delivers by the deadline with your tug, earns any flyby, and never runs short on a budget that fits your tank. That routes are found at all, that the board shows their terms and that the replay shows that route are only tested.
+- **A catch needs position and speed, and nothing more.** A derelict is picked up in just the minutes when the tug, uncrashed, is within 100 km and 10 m/s of it, and is never dropped. A job is delivered just when the same holds at the Yard with every derelict in tow. Working out where things are is only tested, and so is one fact that "nothing more" rests on: that a thing on an orbit stays between its nearest and farthest distances from each body.
+- **A burn is paid for by all that it moves:** the hull, the tank, the fuel and every derelict in tow. Fuel never goes up in flight, any burn takes some while there's some to take, and more mass never makes a burn cheaper. A burn that the fuel can't cover is cut to the share that it does. The change of velocity that a burn makes, and how near its cost is to the rocket equation, are only tested.
+- **Money adds up.** Every line of the statement is for what has happened, never for what was only planned: the fee and any bonus on delivery, the fuel burned, the rescue or repairs, and the interest. Only a finished job is settled. That books just those amounts, and moves the calendar by the minutes flown, or by one if there were none, so the job can't be signed or paid again. Otherwise what you're worth changes only by a day's interest or a part's price. Setting the fees, and showing the amounts, are only tested.
+- **Any career reads back exactly as it was saved,** down to the last bit of its path. Nothing is saved until the game has the folder's lock, and has read the old file or found it missing. When it's saved, and that the file survives, are only tested.
 
 ## What's only tested
 
-Gravity is compared with Kepler's exact orbits and the textbook's transfers. The screens are tested with chosen and random keys, and saving on a simulated machine, with signals, a power cut and a full disk. `test/career.py` plays a job on the built program, going only by its screen.
+Gravity is compared with Kepler's exact orbits and the textbook's transfers. The screens are tested with chosen and random keys, and the map's dots are compared with the path. Saving is tested on a simulated machine, with signals, and with kills, power cuts and a failing disk in the middle of a save. A career that the first version saved in mid-job has to fly as it did then. `test/career.py` plays a job on the built program, going only by its screen, and closes the window on another game.

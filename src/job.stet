@@ -141,6 +141,7 @@ fn Job.fire(self, state: State, burn: Burn) -> State {
   State { ..state, craft: state.craft.after_burn(burn, share), fuel: 0, has_run_dry: true }
 }
 
+// The craft just after the burn, if there is one.
 pub spec fn Job.pushed(self, state: State, burn: Burn?) -> Craft {
   planned = burn else return state.craft
   (engine, mass) = (@tug.engine, @weighs(state))
