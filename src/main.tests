@@ -159,3 +159,20 @@ test "it says so if there's no terminal" with scenarios {
     expect result.exit_code == 1 and result.stderr.contains("can't use the terminal")
   })
 }
+
+test "an undo is saved, though the save before it failed after it had replaced the file"
+    with scenarios {
+  on_a_machine(() => {
+    game = start_game()
+    press(game, "\r", "no burn here")
+    wait(2s)
+
+    // The new file is synced and renamed, and then the sync of its folder fails.
+    set_disk_fault(:error_after(1))
+    press(game, "w", "Not saved")
+    press(game, "u", "no burn here")
+    set_disk_fault(:ok)
+    expect quit(game) == 0
+    expect screen(start_game("due in")).contains("no burn here")
+  })
+}
