@@ -1,4 +1,5 @@
 // These tests run the real main on a simulated machine.
+import system { FakeDisk }
 import extra/tui
 import server/scenarios {
   HostProcess, becomes_true, power_loss, read_file, run_command, set_disk_fault, start_command,
@@ -175,4 +176,31 @@ test "an undo is saved, though the save before it failed after it had replaced t
     expect quit(game) == 0
     expect screen(start_game("due in")).contains("no burn here")
   })
+}
+
+const max_changes = 6  // that one save makes
+
+test "whatever failed before, a save that succeeds leaves this career on the disk for good"
+    with Fs, Disk, FileInfo, FileControl = FakeDisk.new() {
+  io.make_folders("game")
+  apps = [0, 1].map(minutes => {
+    var career = samples.sample_career()
+    career.fly(minutes)
+    App.new(career)
+  })
+
+  // Either career is saved each time. Any one of the save's changes to the disk may fail, or none.
+  var state = State { app: apps[0] }, is_saved = false
+  for _ in 0..3 {
+    state.app = apps[each(0, 1)]
+    passing = each(0..=max_changes)
+    (Fs.failing_changes, is_saved) = ([passing], true)
+    state.save_changes(file) catch _ { is_saved = false }
+    expect is_saved or passing < max_changes
+    if is_saved { expect io.read_text(file) == save.encode(state.app.career) }
+  }
+
+  Fs.failing_changes = []
+  Disk.restart(0)  // The power fails, and all that wasn't synced is lost.
+  if is_saved { expect io.read_text(file) == save.encode(state.app.career) }
 }
