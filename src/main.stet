@@ -31,8 +31,8 @@ claim never uses files except [files.read, claim_folder, io.save]
 
 type Failure { message: LogLine }
 
-// `saved` is what the file holds, and `warning` says why that's out of date.
-type State { app: App, saved: Text = "", warning: Text = "" }
+// `saved` is what the file is known to hold, and `warning` says why the last save failed.
+type State { app: App, saved: Text? = none, warning: Text = "" }
 
 fn choose_folder(options: Options) -> Path {
   options.folder?.path()
@@ -64,7 +64,11 @@ fn load(file: Path) -> Career? {
 
 fn State.save_changes(edit self, file: Path) {
   text = save.encode(@app.career)
-  if text != @saved { io.save(file, text) }
+  if @saved != text {
+    @saved = none  // A save that fails may still have replaced the file.
+    io.save(file, text)
+  }
+
   (@saved, @warning) = (text, "")
 }
 
