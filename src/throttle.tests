@@ -67,3 +67,13 @@ test "the speed stops at both ends of its range" {
   for _ in 0..9 { throttle.shift(-1) }
   expect throttle.warp == :crawl
 }
+
+test "time stops an hour before a crash, though a burn that won't avert it is still to come" {
+  var plan = crashing_plan()
+  plan[157] = Burn { outward: 100 }
+  var flight = Flight.new(sample_job(), plan), throttle = Throttle.new()
+  expect flight.outcome().status == :crashed and flight.end() == 158
+  throttle.start(flight, 0)
+  throttle.say_yes()
+  expect throttle.run(edit flight) == 98
+}
