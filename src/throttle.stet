@@ -35,6 +35,13 @@ pub type Throttle {
     identical(@shown, old @shown) and (old @mode is :asking(_) or @mode is not :asking(_))
   }
 
+  // Only `start` says how far time may run.
+  claim every method except [start] { @stop() is none or @stop() == (old self).stop() }
+
+spec fn Throttle.stop(self) -> Int? {
+  if @mode is :asking(until) | :running(until) { until } else { none }
+}
+
 pub fn Throttle.new() -> Throttle {
   claim result.mode == :paused
 
@@ -63,6 +70,11 @@ pub fn Throttle.start(edit self, flight: Flight, cursor: Int) {
 
   // There's somewhere to run to.
   claim if @mode is :asking(until) | :running(until) { flight.is_over() or until > flight.now }
+
+  // Whatever is planned, there's a last chance an hour before a crash or the deadline.
+  claim if flight.outcome().status != :delivered and flight.now < flight.end() - 60 {
+    @stop() is some(until) and until <= flight.end() - 60
+  }
 
   until = next_stop(flight, cursor)
   @mode = if flight.outcome().status == :crashed { :asking(until) } else { :running(until) }
