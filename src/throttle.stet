@@ -112,12 +112,14 @@ pub fn Throttle.beat(edit self, flight: Flight) -> Size {
 }
 
 // A finished plan is flown to its end. Otherwise time stops wherever the player is likely to want
-// to plan some more, once the burns have run out.
+// to plan some more, once the burns have run out, and at the last call even if they haven't.
 fn next_stop(flight: Flight, cursor: Int) -> Int {
   if flight.outcome().status == :delivered { return flight.end() }
   planned_to = flight.burns_ahead().last() else flight.now
   stops = forecast.marks(flight)
       .map(mark => if mark.event is :burn(_) { mark.minute + 1 } else { mark.minute })
-    + [cursor, flight.end() - last_call]
-  stops.filter(minute => minute > planned_to).min() else flight.end()
+    + [cursor]
+  next = stops.filter(minute => minute > planned_to).min() else flight.end()
+  last_chance = flight.end() - last_call
+  if flight.now < last_chance { min(next, last_chance) } else { next }
 }
