@@ -157,6 +157,15 @@ test "both pages of help fit the screen, and stop time" {
   expect playing.press("\r").contains("paused")
 }
 
+test "the Yard's route waits while the help is read" {
+  var playing = game_with_plan(crashing_plan())
+  expect playing.press("gyr").contains("▶")
+  _ = playing.press("?")
+  playing.session.advance(1s)
+  _ = playing.press("")
+  expect playing.press("\r").contains("now 0h00")
+}
+
 type Input = key(choice: u8, times: u8) | beats(u8) | resize(columns: u8, rows: u8)
 
 test "whatever is pressed, the past stands, no crash comes unasked, and the career reads back" (
