@@ -166,6 +166,19 @@ test "the Yard's route waits while the help is read" {
   expect playing.press("\r").contains("now 0h00")
 }
 
+test "no key on any screen opens a dialog that time runs behind" {
+  var playing = game_with_plan(each(sample_route(), crashing_plan()))
+
+  // A job that's paused, one that's running, its debrief, its route and the office.
+  _ = playing.press(each("", " y", "gy", "gyr", "gy\r"))
+  playing.session.send_event(each(playing.session.active_events()))
+  screen = playing.press("")
+  if screen.contains("╯") {
+    playing.session.advance(1s)
+    expect not screen.contains("▶") and playing.press("") == screen
+  }
+}
+
 type Input = key(choice: u8, times: u8) | beats(u8) | resize(columns: u8, rows: u8)
 
 test "whatever is pressed, the past stands, no crash comes unasked, and the career reads back" (
