@@ -20,7 +20,7 @@
 - A burn that the fuel can't cover goes as far as the fuel does. An empty tank doesn't end the job.
 - A job fails by a crash, which costs 2,500 cr, or by the deadline or giving up, which cost 500 cr. It can't be tried again, so giving up before the tug has left still moves the calendar by a minute.
 - The forecast runs to the end of the job, but the map draws only 1.2 laps past the cursor or the last burn, unless the rest ends in a crash.
-- Any edit or move of the cursor stops time. Unless the plan delivers, time also stops after the last burn, and then at each event and at the cursor. Such a plan always stops an hour before its end too, even with burns to come.
+- Any edit or move of the cursor stops time, and so does the help, in a replay too. Unless the plan delivers, time also stops after the last burn, and then at each event and at the cursor. Such a plan always stops an hour before its end too, even with burns to come.
 - Undo goes back only as far as when time last ran, or the program started.
 - The board has the five hardest kinds of job that the player has the deliveries and the tug for. It changes when the calendar does, and a new part only changes its budgets and what's in reach.
 - A budget is 12% to 40% more than the found route needs. A deadline is half as long again as the route, plus 12 hours.

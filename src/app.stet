@@ -87,7 +87,12 @@ pub fn App.run(edit self) {
 }
 
 fn App.open_help(edit self) {
-  if edit @screen is :flying(cockpit) { cockpit.pause() }
+  match edit @screen {
+    :flying(cockpit) => cockpit.pause()
+    :replay(playing) => playing.pause()
+    :office(_) | :debrief => {}
+  }
+
   @dialog = :help(if @screen is :office(_) { :lessons } else { :keys })
 }
 

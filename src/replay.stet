@@ -17,6 +17,8 @@ fn Replay.of(flight: Flight) -> Replay {
   Replay { flight, cockpit }
 }
 
+pub fn Replay.pause(edit self) { @cockpit.pause() }
+
 // Draws the replay and handles its keys. Returns true when the player has seen enough.
 pub fn Replay.run(edit self) -> Bool {
   @cockpit.draw(@flight, "The Yard's route")
