@@ -90,8 +90,9 @@ pub fn Job.has_all_in_tow(self, state: State) -> Bool {
   state.in_tow[..@derelicts.size].all(is_in_tow => is_in_tow)
 }
 
+// The help's 100 km and 10 m/s. They're written out, so that a slip in the constants is caught.
 pub spec fn is_near_and_slow(offset: Motion) -> Bool {
-  offset.position.length() <= reach and offset.velocity.length() <= max_catch_speed
+  offset.position.length() <= 100.0 and offset.velocity.length() <= 0.010
 }
 
 // Whether a place is too high or too low to be in reach of anything in the band. The margin is
