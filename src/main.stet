@@ -43,6 +43,8 @@ fn choose_folder(options: Options) -> Path {
 
 // Two games on one career would each undo the other's work.
 fn claim_folder(folder: Path) -> io.Lock {
+  claim if succeeds { io.lock(_, _, false) returned _ }  // The lock isn't a shared one.
+
   io.make_folders(folder)
   io.lock("{folder}/", 0s) catch io.Error { reason: :busy, .. } {
     fail Failure { message: "this career is already open in another window" }
@@ -52,7 +54,9 @@ fn claim_folder(folder: Path) -> io.Lock {
 fn load(file: Path) -> Career? {
   // Only a file that isn't there counts as no career.
   claim if succeeds and result is none { io.read(file, _) failed io.Error { reason: :missing, .. } }
-  claim if succeeds and result is not none { save.decode returned _ }
+  claim if succeeds and result is some(career) {
+    io.read(file, _) returned _ and last save.decode returned found and identical(found, career)
+  }
 
   bytes = io.read(file) catch io.Error { reason: :missing, .. } { return none }
   save.decode(bytes) catch e {
@@ -82,6 +86,11 @@ fn State.autosave(edit self, file: Path) {
 }
 
 fn play(options: Options) -> ui.Ending {
+  // A career that was found is the one that's played.
+  claim before App.new(played) {
+    last load returned found and (found is none or identical(found, played))
+  }
+
   folder = choose_folder(options)
   _lock = claim_folder(folder)
   file: Path = "{folder}/career.json"
