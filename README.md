@@ -37,4 +37,4 @@ The proofs are about calls that return. Overflow and the like aren't ruled out, 
 
 ## What's only tested
 
-Gravity is compared with Kepler's exact orbits and the textbook's transfers. The screens are tested with chosen and random keys, and the map's dots are compared with the path. Saving is tested on a simulated machine, with signals, and with kills, power cuts and a failing disk in the middle of a save, and a save that succeeds has to be on the disk whatever failed before it. A career that the first version saved in mid-job has to fly as it did then. `test/career.py` plays a job on the built program, going only by its screen, and closes the window on another game.
+Gravity is compared with Kepler's exact orbits and the textbook's transfers, and spotting an impact with a model that takes far smaller steps. The screens are tested with chosen and random keys, and the map's dots are compared with the path. Saving is tested on a simulated machine, with signals, and with kills, power cuts and a failing disk in the middle of a save, and a save that succeeds has to be on the disk whatever failed before it. A career that the first version saved in mid-job has to fly as it did then. `test/career.py` plays a job on the built program, going only by its screen, and closes the window on another game.

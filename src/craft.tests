@@ -68,6 +68,35 @@ test "a fast craft can't skip through a moon" {
   expect not placed(:pell, vec2(-300.0, 260.0), vec2(10.0, 0.0)).coast().1
 }
 
+// The least height in the next minute, by Newton's law in steps of a tenth of a second. It stops
+// once it's below the ground.
+fn Craft.least_height(self) -> F64 {
+  var position = @motion.position, velocity = @motion.velocity, least = @altitude()
+  for _ in 0..600 {
+    position += velocity * 0.05
+    velocity -= position * (0.1 * @body.gravity / position.length().powi(3))
+    position += velocity * 0.05
+    least = min(least, position.length() - @body.radius)
+    if least < -1.0 { break }
+  }
+
+  least
+}
+
+test "no impact is missed, and no pass that clears the ground by 3 km is taken for one" (
+  height: u8,
+  speed: u16,
+) {
+  body = each(Body.all)
+  for heading in 0..360 by 5 {
+    // From up to 64 km above the ground, at up to 8 km/s.
+    velocity = sky.direction(F64(heading).to_radians()) * (F64(speed) / 8192.0)
+    craft = placed(body, vec2(body.radius + 0.1 + F64(height) / 4.0, 0.0), velocity)
+    least = craft.least_height()
+    expect if craft.coast().1 { least < 3.0 } else { least > -0.01 }
+  }
+}
+
 test "a craft that's dropped hits the ground" {
   var craft = placed(planet, vec2(2000.0, 0.0), vec2(0.0, 0.0)).after_burn(Burn {})
   while craft.coast() is (next, false) { craft = next }
