@@ -3,7 +3,7 @@
 ## Open questions about the spec
 - The spec doesn't say who sets a contract's fuel budget, or who pays for it. Here the tug leaves with exactly the budget in its tank, and the player is billed afterward for what was burned. So a better engine or tank brings harder jobs, but never more room for error. The alternative is that the player buys fuel, up to a full tank.
 - It doesn't say what happens to a player who can't pay. Here an unpaid bill joins the debt, so a career can't be lost, only set back. The alternative is to lose the tug at some level of debt.
-- It says that later jobs reward flybys, but not whether one may be needed. Here a flyby is shown as a bonus, yet the budget comes from the route that takes it. For over half of the jobs past Pell, the best direct route that the program finds is up to 6% over budget, and the advice under the map leads that way. Nor does the cockpit say whether a plan earns the bonus. The alternatives are to budget for the direct route, or to call the flyby part of the job.
+- It says that later jobs reward flybys, but not whether one may be needed. Here a flyby is shown as a bonus, yet the budget comes from the route that takes it. For over half of the jobs past Pell, the best direct route that the program finds is a few percent over budget, and the advice under the map leads that way. Nor does the cockpit say whether a plan earns the bonus. The alternatives are to budget for the direct route, or to call the flyby part of the job.
 
 ## Rules that must always hold
 1. The tug flies exactly the path that I was shown, however fast time runs, and changing my plan never changes the past.

@@ -28,7 +28,7 @@ If it goes wrong, `g` gives up, and `r` then shows a route that works.
 The proofs are about calls that return. Overflow and the like aren't ruled out, but are checked as the game runs.
 
 - **The forecast is the flight.** The path follows from the job and your burns, minute by minute to the job's end, and from nothing else. Running time by any amount only moves the tug along it, and a new plan leaves the past as it was. That holds for the career that the screens fly, and a job that's over is flown no further. That a new plan keeps the burns that have fired is checked at each edit. Turning keys into plans, and drawing the path, are only tested.
-- **You fly toward a crash only after saying yes to it.** A crash is always the last of the events ahead. The tug flies only the minutes that the time control gives out, and that gives none toward a crash without a yes for that very path. A yes comes only from pressing `y` while the question is open, and lasts only until time stops. Time that's started more than an hour before a crash or the deadline stops by that last hour, whatever burns are planned. Spotting the impact, marking it and drawing the question are only tested.
+- **You fly toward a crash only after saying yes to it.** A crash is always the last of the events ahead. The tug flies only the minutes that the time control gives out, and that gives none toward a crash without a yes for that very path. A yes comes only from pressing `y` while the question is open, and lasts only until time stops. If the plan ends in a crash or at the deadline, and that's more than an hour off, time stops at least an hour before it. Spotting the impact, marking it and drawing the question are only tested.
 - **Every contract can be done.** Its route is flown by the player's own rules before it can exist, so this is checked each time. The route delivers by the deadline with your tug, earns any flyby, and never runs short on a budget that fits your tank. That routes are found at all, that the board shows their terms and that the replay shows that route are only tested.
 - **A catch needs position and speed, and nothing more.** A derelict is picked up in just the minutes when the tug, uncrashed, is within 100 km and 10 m/s of it, and is never dropped. A job is delivered just when the same holds at the Yard with every derelict in tow. Working out where things are and how fast they move is only tested, and so is one fact that "nothing more" rests on: that a thing on an orbit stays between its nearest and farthest distances from each body.
 - **A burn is paid for by all that it moves:** the hull, the tank, the fuel and every derelict in tow. Fuel never goes up in flight, any burn takes some while there's some to take, and more mass never makes a burn cheaper. A burn that the fuel can't cover is cut to the share that it does. The change of velocity that a burn makes, and how near its cost is to the rocket equation, are only tested.
