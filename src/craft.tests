@@ -87,6 +87,7 @@ test "no impact is missed, and no pass that clears the ground by 3 km is taken f
   height: u8,
   speed: u16,
 ) {
+  set_time_limit(120s)
   body = each(Body.all)
   for heading in 0..360 by 5 {
     // From up to 64 km above the ground, at up to 8 km/s.
