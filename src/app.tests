@@ -2,7 +2,7 @@ import sim
 import ./career { Books }
 import ./craft { Burn }
 import ./flight { Plan }
-import ./samples { crashing_plan, sample_career, sample_route }
+import ./samples { crashing_plan, sample_career, sample_route, sexton_career, sexton_direct }
 import ./save
 import ./tug { Tug }
 
@@ -117,6 +117,17 @@ test "a flyby's bonus is on the debrief" {
   career.fly(offer.contract.job.deadline)
   var playing = game(career)
   expect amounts(playing.press("")).has("Flyby bonus 4,000 cr")
+}
+
+test "a slingshot job can be flown straight out and straight home, for its fee and no bonus" {
+  var career = sexton_career()
+  career.replan(sexton_direct())
+  var playing = game(career)
+  expect not mission_of(career).flight.outcome().has_run_dry
+  expect playing.press("").contains("This plan delivers at 1d 9h10")
+
+  paid = amounts(playing.fly(">>> "))
+  expect paid.has("Fee 7,050 cr") and not paid.any(row => row.contains("bonus"))
 }
 
 test "a flight that was left on its way to a crash is asked about again" {

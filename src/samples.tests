@@ -1,4 +1,5 @@
-// A job that the tests share, and a way to do it that was worked out by hand.
+// Jobs that the tests share, and ways to do them that were worked out by hand.
+import ./board { Kind }
 import ./career { Books, Career }
 import ./contract { Contract, Pay }
 import ./craft { Burn }
@@ -36,4 +37,30 @@ pub fn sample_career() -> Career {
   pay = Pay { fee: 3000, bonus: 700 }
   career.sign(Contract.certify(sample_job(), sample_route(), pay) else panic("it can be done"))
   career
+}
+
+// A career whose board has Sexton 6, the slingshot past Pell.
+pub const sexton_books = Books {
+  seed: 1,
+  deliveries: 6,
+  tug: Tug { engine: :lancet, tank: :cistern },
+}
+
+// That career, when it has just signed for Sexton 6.
+pub fn sexton_career() -> Career {
+  var career = Career.new(sexton_books)
+  offer = career.board().offers.first_where(each => each.kind == Kind.pell_slingshot)
+    else panic("it isn't offered")
+  career.sign(offer.contract)
+  career
+}
+
+// Straight out to Sexton 6, and straight home.
+pub fn sexton_direct() -> Map<Int, Burn> {
+  Map.of_pairs([
+    (51, Burn { forward: 2811 }),
+    (926, Burn { forward: 1986 }),
+    (1114, Burn { forward: -1986 }),
+    (1989, Burn { forward: -2811 }),
+  ])
 }
