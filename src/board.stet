@@ -128,7 +128,11 @@ fn Lead.contract(self, kind: Kind, start: Time, tug: Tug) -> Contract? {
   Contract.certify(Job { ..draft, fuel }, @route, Pay { fee, bonus: kind.bonus })
 }
 
-pub data Offer { kind: Kind, contract: Contract }
+pub type Offer { pub readonly kind: Kind, pub readonly contract: Contract }
+  // A flyby is optional. This isn't claimed of every contract, since an old save's may need one.
+  claim if @contract.job.flyby is not none {
+    any route: Plan { contract.is_done_without_flyby(@contract.job, route) }
+  }
 
 // `out_of_reach` has the kinds of job that a better tug would be offered.
 pub data Board { offers: List<Offer> = [], out_of_reach: List<Kind> = [] }

@@ -19,6 +19,14 @@ pub fn is_done_by(job: Job, route: Plan) -> Bool {
     and (job.flyby is none or outcome.has_flown_by)
 }
 
+// Whether this route delivers too, but without ever entering the sphere of the flyby's moon.
+pub fn is_done_without_flyby(job: Job, route: Plan) -> Bool {
+  flown = Flight.new(job, route)
+  flown.outcome().status == :delivered
+    and not flown.outcome().has_run_dry
+    and flown.path.value.all(state => job.flyby != state.craft.body)
+}
+
 pub type Contract { pub readonly job: Job, pub readonly route: Plan, pub readonly pay: Pay }
   claim is_done_by(@job, @route)
   claim @job.fuel <= @job.tug.tank.capacity
