@@ -3,12 +3,11 @@
 ## Open questions about the spec
 - The spec doesn't say who sets a contract's fuel budget, or who pays for it. Here the tug leaves with exactly the budget in its tank, and the player is billed afterward for what was burned. So a better engine or tank brings harder jobs, but never more room for error. The alternative is that the player buys fuel, up to a full tank.
 - It doesn't say what happens to a player who can't pay. Here an unpaid bill joins the debt, so a career can't be lost, only set back. The alternative is to lose the tug at some level of debt.
-- It says that later jobs reward flybys, but not whether one may be needed. Here a flyby is shown as a bonus, yet the budget comes from the route that takes it. For over half of the jobs past Pell, the best direct route that the program finds is a few percent over budget, and the advice under the map leads that way. Nor does the cockpit say whether a plan earns the bonus. The alternatives are to budget for the direct route, or to call the flyby part of the job.
 
 ## Rules that must always hold
 1. The tug flies exactly the path that I was shown, however fast time runs, and changing my plan never changes the past.
 2. Any crash ahead is marked, and time doesn't run toward it until I've said yes.
-3. Every contract that I'm offered can be done with my tug, on its fuel and by its deadline, towing included. The route that I'm shown after a failure does it.
+3. Every contract that I'm offered can be done with my tug, on its fuel and by its deadline, towing included, both with its flyby and without it. The route that I'm shown after a failure does it, and earns any bonus.
 4. A derelict is caught only when I match its position and speed, and a job is done only when all of its derelicts are home.
 5. No burn is free, fuel never comes from nowhere, and towing never makes a burn cheaper.
 6. I'm paid once for a job, only if I did it, and no money appears or vanishes.
@@ -24,9 +23,10 @@
 - The closest approach is sought from the last burn at or before the cursor, as far as those 1.2 laps. If the tug starts out of reach and drawing away, the next pass is marked, even if it's further off.
 - Any edit or move of the cursor stops time, and so does the help, in a replay too. Unless the plan delivers, time also stops after the last burn, and then at each event and at the cursor. Such a plan always stops an hour before its end too, even with burns to come.
 - Undo goes back only as far as when time last ran, or the program started.
-- The board has the five hardest kinds of job that the player has the deliveries and the tug for, leaving out any that no route was found for that day. It changes when the calendar does, and a new part only changes its budgets and what's in reach.
-- A budget is 12% to 40% more than the found route needs. A deadline is half as long again as the route, plus 12 hours.
-- A flyby's bonus is for entering the named moon's sphere, and is paid on delivery. The flyby is optional.
+- The board has the five hardest kinds of job that the player has the deliveries and the tug for, leaving out any that no route was found for that day. A slingshot job needs two: one that earns the bonus, and one that never enters that moon's sphere. It changes when the calendar does, and a new part only changes its budgets and what's in reach.
+- A budget is 12% to 40% more than the found route needs, and a job is out of reach if that doesn't fit the tank. A deadline is half as long again as the route, plus 12 hours. With two routes, the budget is from the one that needs more fuel, and the deadline from the one that takes longer.
+- A signed job keeps its terms, so a slingshot in an old save may need its flyby.
+- A flyby's bonus is for entering the named moon's sphere, and is paid on delivery. The flyby is optional, and the board says so.
 - Fuel costs 1 cr for each kg. Interest is 0.2% a day, on no more than the first 60,000 cr, and the calendar moves only in flight or by waiting.
 - Play goes on after the loan is paid off.
 - The career is saved every second and at the end. If that fails there's a warning, and at the end the career is printed instead. Only one game can have a career open.

@@ -15,8 +15,8 @@ const tries = 4
 const credits_per_tonne = 500
 
 // `experience` is how many deliveries it takes to be asked. `margin` is how much more fuel the
-// budget has than the route needs, in percent. The pilot is thriftier than a person at entering a
-// moon's sphere, so those jobs get more.
+// budget has than the thirstier route needs, in percent. The pilot is thriftier than a person at
+// entering a moon's sphere, so those jobs get more.
 pub table Kind    | title: Str             | experience: Int | margin: Int | fee: Credits | bonus: Credits {
   high_orbit      | "Above the Yard"       | 0               | 40          | 2400         | 0
   low_orbit       | "Below the Yard"       | 0               | 30          | 2900         | 0
@@ -73,8 +73,15 @@ const names: List<Text> = [
   "Kestrel", "Lantern", "Magpie", "Nomad", "Osprey", "Pilgrim", "Quill", "Rook", "Sexton", "Tinker",
 ]
 
-// A job and its route, before they've been tried with any tug.
-data Lead { derelicts: List<Derelict>, flyby: Body?, route: Plan, minutes: Int }
+// A job and its routes, before they've been tried with any tug. If there's a flyby, `route` makes
+// it and `direct` doesn't. `minutes` is how long the slower of them takes.
+data Lead {
+  derelicts: List<Derelict>,
+  flyby: Body?,
+  route: Plan,
+  direct: Plan? = none,
+  minutes: Int,
+}
 
 fn draw(edit rng: Rng, range: (Int, Int)) -> Int { rng.between(range.0, range.1) }
 
@@ -110,22 +117,40 @@ fn scout(kind: Kind, start: Time, edit rng: Rng) -> Lead {
   Lead { derelicts, flyby, route: scout.plan, minutes: scout.minutes_flown() }
 }
 
+fn Lead.with_direct_route(self, start: Time) -> Lead {
+  moon = @flyby else return self
+  var pilot = Pilot.new(start, avoided: moon)
+  for derelict in @derelicts { pilot.cross_when_clear(derelict.orbit) }
+  pilot.cross_when_clear(yard)
+  Lead { ..self, direct: pilot.plan, minutes: max(@minutes, pilot.minutes_flown()) }
+}
+
 fn find_lead(kind: Kind, start: Time, edit rng: Rng) -> Lead? {
   for _ in 0..tries {
-    return scout(kind, start, edit rng) catch NoRoute {} { continue }
+    lead = scout(kind, start, edit rng) catch NoRoute {} { continue }
+    return lead.with_direct_route(start) catch NoRoute {} { return none }
   }
 
   none
 }
 
-// Sets the terms, from what the route takes with this tug. It's none if the tug isn't up to it.
-fn Lead.contract(self, kind: Kind, start: Time, tug: Tug) -> Contract? {
+// Sets the terms, from what the routes take with this tug. It's none if the tug isn't up to it.
+fn Lead.offer(self, kind: Kind, start: Time, tug: Tug) -> Offer? {
   deadline = (@minutes * 3 / 2 + 12 * 60).round_up(60)
   draft = Job { start, deadline, tug, fuel: 0, derelicts: @derelicts, flyby: @flyby }
-  needed = try contract.least_fuel(draft, @route)
+  var needed = try contract.least_fuel(draft, @route)
+  if @direct is some(direct) {
+    needed = max(needed, try contract.least_fuel(Job { ..draft, flyby: none }, direct))
+  }
+
   fuel = (needed * (100 + kind.margin) / 100).round_up(10)
   fee = kind.fee + @derelicts.sum(derelict => derelict.mass) * credits_per_tonne / 1000
-  Contract.certify(Job { ..draft, fuel }, @route, Pay { fee, bonus: kind.bonus })
+  certified = try Contract.certify(Job { ..draft, fuel }, @route, Pay { fee, bonus: kind.bonus })
+  if @flyby is not none and not contract.is_done_without_flyby(certified.job, try @direct) {
+    return none
+  }
+
+  Offer { kind, contract: certified }
 }
 
 pub type Offer { pub readonly kind: Kind, pub readonly contract: Contract }
@@ -152,8 +177,8 @@ pub fn post(seed: Int, start: Time, deliveries: Int, tug: Tug) -> Board {
     if kind.experience > deliveries or board.offers.size == max_offers { continue }
     var rng = random.stream(seed, start * Kind.all.size + index)
     lead = find_lead(kind, start, edit rng) else continue
-    if lead.contract(kind, start, tug) is some(contract) {
-      board.offers.insert(0, Offer { kind, contract })
+    if lead.offer(kind, start, tug) is some(offer) {
+      board.offers.insert(0, offer)
     } else {
       board.out_of_reach.insert(0, kind)
     }

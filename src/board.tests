@@ -14,7 +14,7 @@ test "every kind of job gets a route that delivers, on most of its budget" {
   start = each(0, 123_456)
   var rng = random.new(start)
   lead = find_lead(kind, start, edit rng) else panic("no route")
-  offered = lead.contract(kind, start, best_tug) else panic("the best tug can't do it")
+  offered = lead.offer(kind, start, best_tug)?.contract else panic("the best tug can't do it")
   flight = Flight.new(offered.job, offered.route)
   expect flight.outcome().status == :delivered and flight.end() < offered.job.deadline
   expect 0 < flight.outcome().fuel < offered.job.fuel / 3
@@ -32,6 +32,58 @@ test "every kind of job gets a route that delivers, on most of its budget" {
     for _ in 0..offered.job.deadline { craft = craft.coast().0 }
     expect job.is_alongside(craft, derelict.orbit)
   }
+}
+
+fn contract_for(board: Board, kind: Kind) -> Contract {
+  board.offers.first_where(offer => offer.kind == kind)?.contract else panic("it isn't offered")
+}
+
+test "Sexton 6 has the fuel to go straight there, and the jobs beside it keep their terms" {
+  board = post(1, 0, 6, Tug { engine: :lancet, tank: :cistern })
+  sexton = contract_for(board, :pell_slingshot)
+  expect sexton.job.derelicts.map(each => (each.name, each.mass)) == [("Sexton 6", 2100)]
+  expect sexton.pay == Pay { fee: 7050, bonus: 4000 } and sexton.job.fuel == 1620
+
+  (pell, brume) = (contract_for(board, :pell).job, contract_for(board, :brume).job)
+  expect pell.fuel == 1110 and pell.deadline == (3 * 24 + 19) * 60
+  expect brume.fuel == 1980 and brume.deadline == (6 * 24 + 7) * 60
+}
+
+test "a slingshot is out of reach if the tank only holds enough to do it by the flyby" {
+  board = post(1, 0, 6, Tug { engine: :lancet, tank: :flask })
+  expect board.out_of_reach.has(:pell_slingshot) and not kinds(board).has(:pell_slingshot)
+}
+
+test "a slingshot's budget is from the thirstier route, and its deadline from the slower" {
+  (kind, moon, margin) = each((Kind.pell_slingshot, Body.pell, 15), (:brume_slingshot, :brume, 12))
+  start = each(0..6) * 7919
+  var rng = random.new(start)
+  lead = find_lead(kind, start, edit rng) else panic("no route")
+  terms = lead.offer(kind, start, best_tug)?.contract.job else panic("the best tug can't do it")
+  flights = [lead.route, lead.direct else panic("it has one")].map(plan => Flight.new(terms, plan))
+  expect flights.map(each => each.path.value.any(state => state.craft.body == moon))
+    == [true, false]
+  expect flights.all(each => each.outcome().status == :delivered and not each.outcome().has_run_dry)
+
+  needs = flights.map(each => {
+    contract.least_fuel(Job { ..terms, flyby: none }, each.plan) else panic("it delivers")
+  })
+
+  expect 0 <= terms.fuel - max(needs[0], needs[1]) * (100 + margin) / 100 < 10
+  expect 0 <= terms.deadline - (max(flights[0].end(), flights[1].end()) * 3 / 2 + 720) < 60
+}
+
+test "at least two in three slingshots have a direct route too" {
+  kind = each(Kind.pell_slingshot, Kind.brume_slingshot)
+  var rng = random.new(1), scouted = 0, kept = 0
+  for start in 0..120_000 by 10_007 {
+    lead = scout(kind, start, edit rng) catch NoRoute {} { continue }
+    scouted += 1
+    _ = lead.with_direct_route(start) catch NoRoute {} { continue }
+    kept += 1
+  }
+
+  expect scouted >= 6 and kept * 3 >= scouted * 2
 }
 
 test "a veteran with the first tug still has work, and hears what a better tug would get" {

@@ -1,5 +1,5 @@
 import ./job { Derelict }
-import ./samples { crashing_plan, sample_job, sample_route }
+import ./samples { crashing_plan, sample_job, sample_route, sexton_career, sexton_direct }
 
 fn is_certified(job: Job, route: Plan = sample_route()) -> Bool {
   Contract.certify(job, route, Pay { fee: 1 }) is not none
@@ -37,4 +37,12 @@ test "towing counts" {
 
 test "a route has to earn the bonus too" {
   expect not is_certified(Job { ..sample_job(), flyby: :pell })
+}
+
+test "a route without the flyby has to stay out of the sphere, and deliver on the same terms" {
+  sexton = sexton_career().mission?.contract else panic("it's signed")
+  expect is_done_without_flyby(sexton.job, sexton_direct())
+  expect not is_done_without_flyby(sexton.job, sexton.route)
+  expect not is_done_without_flyby(Job { ..sexton.job, fuel: 1403 }, sexton_direct())
+  expect not is_done_without_flyby(Job { ..sexton.job, deadline: 1989 }, sexton_direct())
 }

@@ -106,7 +106,8 @@ fn details(contract: Contract) {
   }
 
   if job.flyby is some(moon) {
-    ui.label("Bonus for a flyby of {moon.title}: {show.credits(contract.pay.bonus)}", style: good)
+    bonus = show.credits(contract.pay.bonus)
+    ui.label("Optional flyby of {moon.title}: {bonus} bonus", style: good)
   }
 
   ui.text(

@@ -1,3 +1,5 @@
+import ./samples { sexton_books }
+
 type Visit { career: Career, office: Office, session: ui.Session, signed: Contract? = none }
 
 fn visit(books: Books) -> Visit {
@@ -39,6 +41,12 @@ test "an offer's row gives the terms that it was certified on" {
     show.credits(offered.pay.fee),
   ]
   expect row.words().list().join(" ").ends_with(terms[..].join(" "))
+}
+
+test "the board says that a flyby is optional" {
+  var at = visit(sexton_books)
+  expect at.press("\x1b[B\x1b[B").contains("Optional flyby of Pell: 4,000 cr bonus")
+  expect at.press("\x1b[B\x1b[B").contains("Optional flyby of Brume: 6,000 cr bonus")
 }
 
 test "a new part brings the jobs that were out of reach, certified for the new tug" {

@@ -19,10 +19,11 @@ const cost_per_minute = 0.010 / F64(minutes_per_day)
 // Missing the height that it wants by 10 km is as bad as spending 1 m/s.
 const cost_per_km = 0.0001
 
-pub type Pilot { start: Time, craft: Craft, pub readonly plan: Plan }
+// The pilot gives up on a route that enters the sphere of the moon `avoided`.
+pub type Pilot { start: Time, avoided: Body?, craft: Craft, pub readonly plan: Plan }
 
-pub fn Pilot.new(start: Time) -> Pilot {
-  Pilot { start, craft: Craft.on(yard, start), plan: Map() }
+pub fn Pilot.new(start: Time, avoided: Body? = none) -> Pilot {
+  Pilot { start, avoided, craft: Craft.on(yard, start), plan: Map() }
 }
 
 pub fn Pilot.minutes_flown(self) -> Int { @craft.time - @start }
@@ -40,7 +41,11 @@ fn track(craft: Craft, minutes: Int) -> List<Craft> {
   crafts
 }
 
-fn Pilot.wait(edit self, minutes: Int) { @craft = track(@craft, minutes)[minutes] }
+fn Pilot.wait(edit self, minutes: Int) {
+  crafts = track(@craft, minutes)
+  if crafts.any(craft => @avoided == craft.body) { fail NoRoute {} }
+  @craft = crafts[minutes]
+}
 
 fn Pilot.fire(edit self, burn: Burn?) {
   planned = burn else fail NoRoute {}
@@ -91,6 +96,20 @@ fn Pilot.cross_to(edit self, target: Orbit) {
     Span { low: pause, high: pause + wait },
     Span { low: whole(lap * 0.35), high: pause + wait + whole(lap * 0.65) },
   )
+}
+
+// Crosses at the first line-up that has no moon in the way.
+pub fn Pilot.cross_when_clear(edit self, target: Orbit) {
+  between = time_to_line_up(@craft.period() else fail NoRoute {}, target.period())
+  for delay in 0..=longest_wait by between {
+    var trial = copy self
+    trial.wait(delay)
+    trial.cross_to(target) catch NoRoute {} { continue }
+    self = trial
+    return
+  }
+
+  fail NoRoute {}
 }
 
 // Coasts until the craft enters or leaves a moon's sphere. It's none if it crashes or takes too

@@ -60,3 +60,23 @@ test "it gives up on going from one moon to another" {
   orbits = [Orbit { body: :pell, radius: 700 }, Orbit { body: :tarn, radius: 1200 }]
   expect round_trip(0, orbits) fails NoRoute {}
 }
+
+test "it lets a chance go by, rather than enter the sphere of a moon that it avoids" {
+  orbit = Orbit { body: :ondra, radius: 19_000, low_angle: each(0..24) * 15 }
+  var pilot = Pilot.new(0, avoided: :pell)
+  pilot.cross_when_clear(orbit)
+  pilot.cross_when_clear(yard)
+  derelicts = [Derelict { name: "Relay", mass: 1000, orbit }]
+  task = Job { start: 0, deadline: pilot.minutes_flown(), tug: Tug {}, fuel: 50_000, derelicts }
+  flown = Flight.new(task, pilot.plan)
+  expect flown.outcome().status == :delivered
+  expect flown.path.value.all(state => state.craft.body == planet)
+
+  // Two Hohmann transfers take 964 m/s.
+  expect pilot.plan.values().sum(burn => burn.size()) / 10 < 984
+}
+
+test "it gives up on a derelict inside the sphere that it avoids" {
+  var pilot = Pilot.new(0, avoided: :pell)
+  expect pilot.go_to(Orbit { body: :pell, radius: 700 }) fails NoRoute {}
+}

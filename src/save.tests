@@ -33,6 +33,23 @@ test "an old save, on the way back from Brume, is still flown as it was" {
   expect flight.end() == 5695 and flight.outcome().fuel == 411
 }
 
+// This was written when a slingshot's budget only covered its flyby. Never write it again either.
+const mid_slingshot: [u8] = embed "golden/mid_slingshot.json"
+
+test "a slingshot job that needs its flyby, from an old save, keeps its terms and is paid" {
+  var career = decode(mid_slingshot)
+  flight = (career.mission else panic("it has a job")).flight
+  expect flight.now == 900 and flight.job.fuel == 1320 and flight.job.deadline == 5400
+  expect flight.burns_ahead() == [2018, 2221, 3097]
+  expect encode(career).bytes == mid_slingshot
+
+  career.fly(flight.job.deadline)
+  statement = (career.mission else panic("it has a job")).statement(career.books)
+  expect statement.fee == 7050 and statement.bonus == 4000
+  career.settle()
+  expect career.books.deliveries == 7 and career.books.cash == 1000 + statement.total()
+}
+
 test "a job that couldn't be signed or flown is refused" {
   (from, to) =
     each((`"fuel":1400`, `"fuel":900`), (`"clock":0`, `"clock":1`), (`"now":0`, `"now":3001`))
