@@ -11,7 +11,8 @@
 4. A derelict is caught only when I match its position and speed, and a job is done only when all of its derelicts are home.
 5. No burn is free, fuel never comes from nowhere, and towing never makes a burn cheaper.
 6. I'm paid once for a job, only if I did it, and no money appears or vanishes.
-7. My career is never lost: it comes back as I left it, even in mid-flight, and a save that can't be read is left alone.
+7. If the cockpit says that my plan makes the flyby, and I fly that plan to delivery, I'm paid the bonus. If it says that the plan misses, I'm not.
+8. My career is never lost: it comes back as I left it, even in mid-flight, and a save that can't be read is left alone.
 
 ## Other rules
 - Time goes in whole minutes. A burn takes no time, and there's at most one in a minute.
@@ -26,7 +27,7 @@
 - The board has the five hardest kinds of job that the player has the deliveries and the tug for, leaving out any that no route was found for that day. A slingshot job needs two: one that earns the bonus, and one that never enters that moon's sphere. It changes when the calendar does, and a new part only changes its budgets and what's in reach.
 - A budget is 12% to 40% more than the found route needs, and a job is out of reach if that doesn't fit the tank. A deadline is half as long again as the route, plus 12 hours. With two routes, the budget is from the one that needs more fuel, and the deadline from the one that takes longer.
 - A signed job keeps its terms, so a slingshot in an old save may need its flyby.
-- A flyby's bonus is for entering the named moon's sphere, and is paid on delivery. The flyby is optional, and the board says so.
+- A flyby's bonus is for entering the named moon's sphere, and is paid on delivery. The flyby is optional, and the board says so. Throughout such a job, the cockpit says that the flyby has been made, that the plan will make it, or that the plan misses it, whether or not the plan delivers.
 - Fuel costs 1 cr for each kg. Interest is 0.2% a day, on no more than the first 60,000 cr, and the calendar moves only in flight or by waiting.
 - Play goes on after the loan is paid off.
 - The career is saved every second and at the end. If that fails there's a warning, and at the end the career is printed instead. Only one game can have a career open.

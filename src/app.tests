@@ -2,7 +2,9 @@ import sim
 import ./career { Books }
 import ./craft { Burn }
 import ./flight { Plan }
-import ./samples { crashing_plan, sample_career, sample_route, sexton_career, sexton_direct }
+import ./samples {
+  crashing_plan, sample_career, sample_route, sexton_career, sexton_direct, sexton_slingshot,
+}
 import ./save
 import ./tug { Tug }
 
@@ -39,6 +41,13 @@ fn Game.fly(edit self, keys: Str) -> Text {
 // The rows of a debrief that end in an amount, with single spaces.
 fn amounts(screen: Str) -> List<Text> {
   screen.lines().map(row => row.words().list().join(" ")).filter(row => row.ends_with(" cr"))
+}
+
+// What the cockpit says of the flyby.
+fn flyby_on(screen: Str) -> List<Str> {
+  ["the flyby has been made", "the plan will make the flyby", "the plan misses the flyby"].filter(
+    words => screen.contains(words)
+  )
 }
 
 test "signing leads to the cockpit" {
@@ -121,13 +130,68 @@ test "a flyby's bonus is on the debrief" {
 
 test "a slingshot job can be flown straight out and straight home, for its fee and no bonus" {
   var career = sexton_career()
+  var idle = game(career)
+  expect flyby_on(idle.press("")) == ["the plan misses the flyby"]
+
   career.replan(sexton_direct())
   var playing = game(career)
   expect not mission_of(career).flight.outcome().has_run_dry
+  expect flyby_on(playing.press("")) == ["the plan misses the flyby"]
   expect playing.press("").contains("This plan delivers at 1d 9h10")
 
   paid = amounts(playing.fly(">>> "))
   expect paid.has("Fee 7,050 cr") and not paid.any(row => row.contains("bonus"))
+}
+
+test "a flyby is planned, made from the first minute in the sphere, and paid" {
+  var career = sexton_career()
+  career.replan(sexton_slingshot())
+  entry = mission_of(career).flight.path.value.find_where(state => state.craft.body == :pell)
+    else panic("it passes Pell")
+  (minute, words) = each(
+    (0, "the plan will make the flyby"),
+    (entry - 1, "the plan will make the flyby"),
+    (entry, "the flyby has been made"),
+    (3097, "the flyby has been made"),
+  )
+  career.fly(minute)
+  var playing = game(save.decode(save.encode(career)))
+  screen = playing.press("")
+  expect flyby_on(screen) == [words] and screen.contains("This plan delivers at 2d 3h38")
+
+  // Looking ahead doesn't make it so.
+  expect flyby_on(playing.press("]]]")) == [words]
+  expect amounts(playing.fly(">>> "))[..2] == ["Fee 7,050 cr", "Flyby bonus 4,000 cr"]
+}
+
+test "what's said of the flyby follows each edit" {
+  var career = sexton_career()
+  career.replan(sexton_slingshot())
+  var playing = game(career)
+  expect flyby_on(playing.press("\t" + "s".repeat(10))) == ["the plan misses the flyby"]
+  expect flyby_on(playing.press("u")) == ["the plan will make the flyby"]
+}
+
+test "what's said of the flyby never hides a crash, nor a crash the flyby" {
+  (flown, words) = each((0, "the plan will make the flyby"), (2000, "the flyby has been made"))
+  var career = sexton_career(), plan = sexton_slingshot()
+  for minute in 2100..2140 { plan[minute] = Burn {} }
+  plan[2221] = Burn { forward: -4000 }
+  career.replan(plan)
+  career.fly(flown)
+  var playing = game(career)
+  screen = playing.press("")
+
+  // on the map, the list and the advice
+  expect screen.count("CRASH") == 3 and flyby_on(screen) == [words]
+  asking = playing.press(" ")
+  expect asking.contains("Fly it anyway?") and flyby_on(asking) == [words]
+}
+
+test "a job with no flyby says nothing of one" {
+  var playing = game_with_plan(sample_route())
+  screen = playing.press("")
+  expect not screen.contains("flyby") and not screen.contains("BONUS")
 }
 
 test "a flight that was left on its way to a crash is asked about again" {

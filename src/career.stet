@@ -109,6 +109,20 @@ pub fn Mission.statement(self, books: Books) -> Statement {
   }
 }
 
+// Whatever is said of the flyby at any minute comes true, if that plan is flown to delivery.
+pub proof fn the_bonus_is_as_foretold(earlier: Flight, ended: Mission, books: Books) {
+  require identical(earlier.job, ended.flight.job), identical(earlier.plan, ended.flight.plan)
+  require ended.is_delivered()
+
+  claim if earlier.flyby() is some(flyby) {
+    ended.statement(books).bonus == if flyby == :missed { 0 } else { ended.contract.pay.bonus }
+  }
+
+  flight.the_job_and_the_plan_decide_the_path(earlier, ended.flight)
+  flight.a_flyby_counts_from_its_first_minute_on(earlier, earlier.now)
+  flight.a_flyby_counts_from_its_first_minute_on(earlier, earlier.end())
+}
+
 pub type Career { pub readonly books: Books, pub readonly mission: Mission? }
   // The job being flown is the one that was certified, and it was certified for this tug.
   claim if @mission is some(current) {

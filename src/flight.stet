@@ -68,6 +68,16 @@ pub proof fn a_derelict_is_towed_from_its_catch_on(flight: Flight, index: Int, m
       or is_alongside(flight.at(minute).craft, flight.job.derelicts[index].orbit))
 }
 
+// A flyby counts from the first minute in the moon's sphere, and is never lost.
+pub proof fn a_flyby_counts_from_its_first_minute_on(flight: Flight, minute: Int) {
+  require 0 <= minute <= flight.end(), flight.at(minute).status != :crashed
+
+  claim flight.path.value[minute].has_flown_by
+    == any earlier in 1..=minute { flight.job.flyby == flight.path.value[earlier].craft.body }
+
+  if minute > 0 { a_flyby_counts_from_its_first_minute_on(flight, minute - 1) }
+}
+
 pub proof fn a_delivery_brings_everything_home(flight: Flight, minute: Int) {
   require 0 <= minute <= flight.end(), flight.at(minute).status == :delivered
 
@@ -153,4 +163,15 @@ pub fn Flight.replan(edit self, plan: Plan) {
 // The minutes of the burns that are still to fire, in order.
 pub fn Flight.burns_ahead(self) -> List<Int> {
   @plan.keys().filter(minute => @now <= minute < @end()).sorted()
+}
+
+pub type Flyby = made | planned | missed
+
+// How the job's flyby stands, or none if it doesn't have one.
+pub fn Flight.flyby(self) -> Flyby? {
+  claim (result is none) == (@job.flyby is none)
+  claim if result is some(flyby) { (flyby == :made) == @path.value[@now].has_flown_by }
+
+  if @job.flyby is none { return none }
+  if @state().has_flown_by { :made } else if @outcome().has_flown_by { :planned } else { :missed }
 }

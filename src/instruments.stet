@@ -16,7 +16,12 @@ fn line(text: Str, style: Style = plain) -> Run { Run { text, style } }
 
 // One run for each row. The list of events is cut to fit, but always has the flight's end.
 pub fn readings(flight: Flight, cursor: Int, target: Target, rows: Int) -> List<Run> {
-  sections = [fuel(flight), at_cursor(flight, cursor), closest(flight, cursor, target)]
+  sections = [
+    fuel(flight),
+    flyby(flight),
+    at_cursor(flight, cursor),
+    closest(flight, cursor, target),
+  ].filter(section => not section.is_empty())
   gap: List<Run> = if rows >= 24 { [line("")] } else { [] }
   top = sections.flat_map(section => section + gap) + [line("AHEAD", heading)]
   top + events(flight, cursor, max(rows - top.size, 1))
@@ -36,6 +41,17 @@ fn fuel(flight: Flight) -> List<Run> {
   }
 
   [line("FUEL {gauge} {show.kg(now.fuel)}", heading), left]
+}
+
+fn flyby(flight: Flight) -> List<Run> {
+  (some(moon), some(standing)) = (flight.job.flyby, flight.flyby()) else return []
+  verdict = match standing {
+    :made => line(" the flyby has been made", good)
+    :planned => line(" the plan will make the flyby", good)
+    :missed => line(" the plan misses the flyby", caution)
+  }
+
+  [line("BONUS for passing {moon.title}", heading), verdict]
 }
 
 // The height of the craft's low point, with an arrow if it goes against everything else.

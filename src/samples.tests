@@ -64,3 +64,13 @@ pub fn sexton_direct() -> Map<Int, Burn> {
     (1989, Burn { forward: -2811 }),
   ])
 }
+
+// Out to Sexton 6 by way of Pell, and straight home.
+pub fn sexton_slingshot() -> Map<Int, Burn> {
+  Map.of_pairs([
+    (542, Burn { forward: 2181 }),
+    (2018, Burn { forward: 660, outward: 1 }),
+    (2221, Burn { forward: -1986, outward: 6 }),
+    (3097, Burn { forward: -2809, outward: 2 }),
+  ])
+}
