@@ -212,6 +212,17 @@ test "a job that's given up before the tug has left can't be tried again" {
   expect mission_of(playing.app.career).contract.job.derelicts != first.job.derelicts
 }
 
+test "Enter that's pressed too often on the debrief signs nothing" {
+  var playing = game(Career.new(Books { seed: 1 }))
+  asking = playing.press("\rygy\r\r\r\r\r")
+  expect playing.app.career.mission is none and asking.contains("Sign for this job?")
+  expect asking.count("Above the Yard") == 2  // on the board, and in the question
+
+  board = playing.press("n")
+  expect not board.contains("Sign for this job?") and playing.app.career.books.clock == 1
+  expect board.contains("cash 500 cr   owed 60,000 cr")
+}
+
 test "after a failure the route can be watched, which earns nothing" {
   var playing = game_with_plan(crashing_plan())
   expect playing.press("gy").contains("The Yard's own route takes 17h39 and burns 1,185 kg")
