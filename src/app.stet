@@ -51,8 +51,12 @@ pub fn App.run(edit self) {
       and identical(flight, mission.flight)
   }
 
-  // Nothing but the player's y says yes to a crash, or gives up a job.
+  // Nothing but the player's y says yes to a crash, signs for a job or gives one up.
   claim before Throttle.say_yes(_) {
+    last ui.is_pressed(key, _, _) returned true and key == :char('y')
+  }
+
+  claim before Career.sign(_, _) {
     last ui.is_pressed(key, _, _) returned true and key == :char('y')
   }
 
