@@ -12,7 +12,8 @@
 5. No burn is free, fuel never comes from nowhere, and towing never makes a burn cheaper.
 6. I'm paid once for a job, only if I did it, and no money appears or vanishes.
 7. If the cockpit says that my plan makes the flyby, and I fly that plan to delivery, I'm paid the bonus. If it says that the plan misses, I'm not.
-8. My career is never lost: it comes back as I left it, even in mid-flight, and a save that can't be read is left alone.
+8. No job is signed unless I've pressed `y` to a question about that very job.
+9. My career is never lost: it comes back as I left it, even in mid-flight, and a save that can't be read is left alone.
 
 ## Other rules
 - Time goes in whole minutes. A burn takes no time, and there's at most one in a minute.
@@ -25,6 +26,7 @@
 - Any edit or move of the cursor stops time, and so does the help, in a replay too. Unless the plan delivers, time also stops after the last burn, and then at each event and at the cursor. Such a plan always stops an hour before its end too, even with burns to come.
 - Undo goes back only as far as when time last ran, or the program started.
 - The board has the five hardest kinds of job that the player has the deliveries and the tug for, leaving out any that no route was found for that day. A slingshot job needs two: one that earns the bonus, and one that never enters that moon's sphere. It changes when the calendar does, and a new part only changes its budgets and what's in reach.
+- Enter on the board asks first, giving the kind of job, its derelicts, its pay and what giving up costs. `n` or Esc goes back with nothing changed, and the board's keys do nothing meanwhile.
 - A budget is 12% to 40% more than the found route needs, and a job is out of reach if that doesn't fit the tank. A deadline is half as long again as the route, plus 12 hours. With two routes, the budget is from the one that needs more fuel, and the deadline from the one that takes longer.
 - A signed job keeps its terms, so a slingshot in an old save may need its flyby.
 - A flyby's bonus is for entering the named moon's sphere, and is paid on delivery. The flyby is optional, and the board says so. Throughout such a job, the cockpit says that the flyby has been made, that the plan will make it, or that the plan misses it, whether or not the plan delivers.

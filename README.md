@@ -14,14 +14,14 @@ It needs a terminal of at least 80 by 24 with a font that has Braille, and looks
 
 Press `?` for all the keys and a page of lessons. The line under the map says what to try next. In a new career with `--seed 1`:
 
-1. `Enter` signs for the derelict above the Yard.
+1. `Enter` asks about the derelict above the Yard, and `y` signs for it.
 2. `w` eleven times makes a burn of 110 m/s, which stretches your orbit out to the derelict's.
 3. `.` nine times slides the burn nine hours on. The closest approach, `×`, falls under 100 km. (`1`, `2` and `3` set the size of these steps.)
 4. `c` moves the cursor there, and `m` adds a burn that matches speed. The plan now has a catch.
 5. `]` moves past the catch. Plan the way home alike, with `s` in place of `w`.
 6. `Space` flies the plan, and `>` speeds up time. You can stop and replan at any moment.
 
-If it goes wrong, `g` gives up, and `r` then shows a route that works.
+If it goes wrong, `g` and `y` give up, and `r` then shows a route that works.
 
 ## What's proved
 
@@ -30,6 +30,7 @@ The proofs are about calls that return. Overflow and the like aren't ruled out, 
 - **The forecast is the flight.** The path follows from the job and your burns, minute by minute to the job's end, and from nothing else. Running time by any amount only moves the tug along it, and a new plan leaves the past as it was. That holds for the career that the screens fly, and a job that's over is flown no further. That a new plan keeps the burns that have fired is checked at each edit. Turning keys into plans, and drawing the path, are only tested.
 - **You fly toward a crash only after saying yes to it.** A crash is always the last of the events ahead. The tug flies only the minutes that the time control gives out, and that gives none toward a crash without a yes for that very path. A yes comes only from pressing `y` while the question is open, and lasts only until time stops. If the plan ends in a crash or at the deadline, and that's more than an hour off, time stops at least an hour before it. Spotting the impact, marking it and drawing the question are only tested.
 - **Every contract can be done.** Its route is flown by the player's own rules before it can exist, so this is checked each time. The route delivers by the deadline with your tug, earns any flyby, and never runs short on a budget that fits your tank. A job with a flyby is offered only if a second route, checked alike, delivers on the same terms and never enters that moon's sphere. That routes are found at all, how much room the terms leave, that the board shows them and that the replay shows the first route are only tested.
+- **You sign only by pressing `y`,** and for the job that the question was drawn for. What the question says, and that it's about the selected job, are only tested.
 - **A catch needs position and speed, and nothing more.** A derelict is picked up in just the minutes when the tug, uncrashed, is within 100 km and 10 m/s of it, and is never dropped. A job is delivered just when the same holds at the Yard with every derelict in tow. Working out where things are and how fast they move is only tested, and so is one fact that "nothing more" rests on: that a thing on an orbit stays between its nearest and farthest distances from each body.
 - **A burn is paid for by all that it moves:** the hull, the tank, the fuel and every derelict in tow. Fuel never goes up in flight, any burn takes some while there's some to take, and more mass never makes a burn cheaper. A burn that the fuel can't cover is cut to the share that it does. The change of velocity that a burn makes, and how near its cost is to the rocket equation, are only tested.
 - **Money adds up.** Every line of the statement is for what has happened, never for what was only planned: the fee and any bonus on delivery, the fuel burned, the rescue or repairs, and the interest. Only a finished job is settled. That books just those amounts, and moves the calendar by the minutes flown, or by one if there were none, so the job can't be signed or paid again. Otherwise what you're worth changes only by a day's interest or a part's price. Setting the fees, and showing the amounts, are only tested.

@@ -1,5 +1,6 @@
 // The whole state of the program, and the moves between its screens.
 import extra/term_ui as ui
+import ./board { Offer }
 import ./career { Career, Mission, rescue_fee }
 import ./cockpit { Cockpit }
 import ./debrief
@@ -13,7 +14,7 @@ import ./widgets { is_typed }
 // Every screen but the office is about the career's mission.
 type Screen = office(Office) | flying(Cockpit) | debrief | replay(Replay)
 
-type Dialog = give_up | help(help.Page)
+type Dialog = sign(Offer) | give_up | help(help.Page)
 
 pub type App { pub readonly career: Career, screen: Screen, dialog: Dialog? = none }
   claim suits(@screen, @career)
@@ -64,6 +65,11 @@ pub fn App.run(edit self) {
     last ui.is_pressed(key, _, _) returned true and key == :char('y')
   }
 
+  // The job that's signed is the one that the question is about.
+  claim before Career.sign(_, contract) {
+    last office.draw_question(asked) returned _ and identical(asked.contract, contract)
+  }
+
   // A job that's over isn't flown any further, and one that isn't can't be settled.
   claim before Career.fly(career, _) { career.mission is some(mission) and not mission.is_over() }
   claim before Career.settle(career) { career.mission is some(mission) and mission.is_over() }
@@ -72,7 +78,10 @@ pub fn App.run(edit self) {
   claim Career.new never called
 
   is_done = match edit @screen {
-    :office(desk) => run_office(edit desk, edit @career)
+    :office(desk) => {
+      if desk.run(edit @career) is some(offer) { @dialog = :sign(offer) }
+      false
+    }
     :flying(cockpit) => run_flight(edit cockpit, edit @career, edit @dialog)
     :debrief => {
       @run_debrief()
@@ -85,6 +94,7 @@ pub fn App.run(edit self) {
   if is_typed("q") { ui.quit() }
   if is_typed("?") { @open_help() }
   match @dialog else return {
+    :sign(offer) => @ask_about_signing(offer)
     :give_up => @ask_about_giving_up()
     :help(page) => @dialog = help.run(page).map(next => Dialog.help(next))
   }
@@ -100,15 +110,7 @@ fn App.open_help(edit self) {
   @dialog = :help(if @screen is :office(_) { :lessons } else { :keys })
 }
 
-// This and the next return true when it's time for another screen.
-fn run_office(edit desk: Office, edit career: Career) -> Bool {
-  claim result or identical(career.mission, old career.mission)
-
-  contract = desk.run(edit career) else return false
-  career.sign(contract)
-  true
-}
-
+// Returns true when it's time for another screen.
 fn run_flight(edit cockpit: Cockpit, edit career: Career, edit dialog: Dialog?) -> Bool {
   proved require career.mission is some(mission) and not mission.is_over()
 
@@ -144,6 +146,22 @@ fn App.run_debrief(edit self) {
     @career.settle()
     @screen = screen_for(@career)
   }
+}
+
+fn App.ask_about_signing(edit self, offer: Offer) {
+  ui.dialog("sign", "Sign for this job?", () => {
+    office.draw_question(offer)
+    if ui.is_pressed(:char('y'), help: "sign") {
+      @career.sign(offer.contract)
+      (@screen, @dialog) = (screen_for(@career), none)
+    }
+
+    if ui.is_pressed(:char('n'), help: "back to the board") or ui.is_pressed(:escape) {
+      @dialog = none
+    }
+
+    ui.key_help()
+  })
 }
 
 fn App.ask_about_giving_up(edit self) {

@@ -50,9 +50,55 @@ fn flyby_on(screen: Str) -> List<Str> {
   )
 }
 
-test "signing leads to the cockpit" {
+// The rows of the open dialog, with single spaces.
+fn dialog_on(screen: Str) -> List<Text> {
+  screen.lines().filter_map(row => row.split_text("│").get(1)?.words().list().join(" "))
+}
+
+test "signing asks first, and leads to the cockpit" {
   var playing = game(Career.new(Books { seed: 1 }))
-  expect playing.press("\r").contains("due in") and playing.app.career.mission is not none
+  asking = playing.press("\x1b[B\r")
+  expect dialog_on(asking) == [
+    "Below the Yard",
+    "Ferry 3 1,900 kg, Ondra 2,309 km",
+    "Pays 3,850 cr",
+    "Giving up costs 500 cr, on top of any fuel and",
+    "interest.",
+    "y sign n back to the board",
+  ]
+  expect playing.press("\x1b[Aep") == asking
+  expect playing.press("y").contains("due in")
+  expect playing.app.career.mission?.contract
+    == Career.new(Books { seed: 1 }).board().offers[1].contract
+}
+
+test "the question gives all of a job's derelicts and its bonus, and y signs for that job" {
+  set_time_limit(120s)
+  career =
+    Career.new(Books { seed: 1, deliveries: 8, tug: Tug { engine: :comet, tank: :reservoir } })
+  at_the_board = App.new(career)
+  for row, offer in career.board().offers {
+    var playing = Game { app: at_the_board, session: ui.Session.new((80, 24)) }
+    question = dialog_on(playing.press("\x1b[B".repeat(row) + "\r")).join("\n")
+    (job, pay) = (offer.contract.job, offer.contract.pay)
+    expect question.starts_with(offer.kind.title) and not question.contains("…")
+    expect job.derelicts.all(derelict => question.contains(derelict.name))
+    expect question.contains("Pays {pay.fee.with_commas()}")
+    expect question.contains("+ {show.credits(pay.bonus)}") == (job.flyby is not none)
+    _ = playing.press("y")
+    expect playing.app.career.mission?.contract == offer.contract
+  }
+}
+
+test "the board's keys do nothing behind the question, and n or Esc goes back to it unchanged" {
+  career = Career.new(Books { seed: 1, cash: 20_000 })
+  var playing = game(career)
+  board = playing.press("\x1b[B")
+  asking = playing.press("\r")
+  expect playing.press(each("\r", "\x1b[A", "\x1b[H", "\t\x1b[A", "e", "t", "p", "P", "?"))
+    == asking
+  expect playing.press(each("n", "\x1b")) == board and playing.app.career == career
+  expect playing.press("\r") == asking
 }
 
 test "a job is planned by keys, flown, and paid once" {
@@ -66,7 +112,7 @@ test "a job is planned by keys, flown, and paid once" {
   expect playing.press("\r").contains("The Yard, day 1")
   paid = playing.app.career.books
   expect paid.deliveries == 1 and 2600 < paid.cash < 2800
-  _ = playing.press("\r\r")
+  _ = playing.press("\ry\r")
   expect playing.app.career.books == paid
 }
 
@@ -206,9 +252,9 @@ test "a flight that was left on its way to a crash is asked about again" {
 
 test "a job that's given up before the tug has left can't be tried again" {
   var playing = game(Career.new(Books { seed: 1 }))
-  _ = playing.press("\r")
+  _ = playing.press("\ry")
   first = mission_of(playing.app.career).contract
-  expect playing.press("gy\r\r").contains("due in")
+  expect playing.press("gy\r\ry").contains("due in")
   expect mission_of(playing.app.career).contract.job.derelicts != first.job.derelicts
 }
 

@@ -37,7 +37,7 @@ fn quit(game: HostProcess) -> Int? {
 test "a flight carries on where it was left, however the program ends" with scenarios {
   on_a_machine(() => {
     game = start_game()
-    press(game, "\rwww. ", "now 1h01")
+    press(game, "\rywww. ", "now 1h01")
     press(game, "w", "fwd 10.0")
     before = screen(game)
     match each("quit", "interrupt", "terminate", "power") {
@@ -165,7 +165,7 @@ test "an undo is saved, though the save before it failed after it had replaced t
     with scenarios {
   on_a_machine(() => {
     game = start_game()
-    press(game, "\r", "no burn here")
+    press(game, "\ry", "no burn here")
     wait(2s)
 
     // The new file is synced and renamed, and then the sync of its folder fails.

@@ -1,9 +1,9 @@
 // The screen between jobs: the board of contracts, the parts shop and the loan.
 import extra/term_ui as ui
 import ./board { Board, Offer }
-import ./career { Books, Career, Part, credits_per_kg }
+import ./career { Books, Career, Part, credits_per_kg, rescue_fee }
 import ./chart
-import ./contract { Contract, Credits }
+import ./contract { Contract, Credits, Pay }
 import ./show { caution, faint, good, heading }
 import ./sky { minutes_per_day }
 import ./widgets
@@ -24,19 +24,25 @@ const columns = [
 ]
 
 fn cell(offer: Offer, column: Size) -> Text {
-  (job, pay) = (offer.contract.job, offer.contract.pay)
+  job = offer.contract.job
   match column {
     0 => offer.kind.title
     1 => show.kg(job.derelicts.sum(derelict => derelict.mass))
     2 => show.kg(job.fuel)
     3 => show.duration(job.deadline)
-    _ if pay.bonus > 0 => "{pay.fee.with_commas()} + {show.credits(pay.bonus)}"
-    else => show.credits(pay.fee)
+    else => pay_text(offer.contract.pay)
   }
 }
 
-// Draws the office and handles its keys. Returns a contract if the player signs it.
-pub fn Office.run(edit self, edit career: Career) -> Contract? {
+fn pay_text(pay: Pay) -> Text {
+  if pay.bonus == 0 { return show.credits(pay.fee) }
+  "{pay.fee.with_commas()} + {show.credits(pay.bonus)}"
+}
+
+// Draws the office and handles its keys. Returns an offer if the player asks to sign for it.
+pub fn Office.run(edit self, edit career: Career) -> Offer? {
+  claim identical(career.mission, old career.mission)
+
   books = career.books
   owed = if books.debt == 0 { "the tug is yours" } else { "owed {show.credits(books.debt)}" }
   widgets.bar(
@@ -83,7 +89,7 @@ pub fn Office.run(edit self, edit career: Career) -> Contract? {
     ("q", "quit"),
   ])
 
-  if ui.is_pressed(:enter) { return try offers.get(@selected)?.contract }
+  if ui.is_pressed(:enter) { return try offers.get(@selected) }
   if widgets.is_typed("e") { @buy(edit career, :engine) }
   if widgets.is_typed("t") { @buy(edit career, :tank) }
   if widgets.is_typed("p") { @repay(edit career, installment) }
@@ -99,7 +105,18 @@ pub fn Office.run(edit self, edit career: Career) -> Contract? {
   none
 }
 
-fn details(contract: Contract) {
+// What the player is told before they sign.
+pub fn draw_question(offer: Offer) {
+  ui.label(offer.kind.title, style: heading)
+  draw_tasks(offer.contract)
+  ui.label("Pays {pay_text(offer.contract.pay)}")
+  ui.text(
+    "Giving up costs {show.credits(rescue_fee)}, on top of any fuel and interest.",
+    style: caution,
+  )
+}
+
+fn draw_tasks(contract: Contract) {
   job = contract.job
   for derelict in job.derelicts {
     ui.label("{derelict.name.pad_end(11)} {show.kg(derelict.mass)}, {show.orbit(derelict.orbit)}")
@@ -109,7 +126,10 @@ fn details(contract: Contract) {
     bonus = show.credits(contract.pay.bonus)
     ui.label("Optional flyby of {moon.title}: {bonus} bonus", style: good)
   }
+}
 
+fn details(contract: Contract) {
+  draw_tasks(contract)
   ui.text(
     "A route of {contract.route.size} burns has been flown on paper with this tug. Fuel is billed afterward, at {credits_per_kg} cr for each kg burned.",
     style: faint,

@@ -1,6 +1,6 @@
 import ./samples { sexton_books }
 
-type Visit { career: Career, office: Office, session: ui.Session, signed: Contract? = none }
+type Visit { career: Career, office: Office, session: ui.Session, chosen: Contract? = none }
 
 fn visit(books: Books) -> Visit {
   career = Career.new(books)
@@ -11,13 +11,13 @@ fn visit(books: Books) -> Visit {
 fn Visit.press(edit self, keys: Str) -> Text {
   @session.send_keys(keys)
   frame = @session.render((edit provider) => with ui.View = edit provider {
-    if @office.run(edit @career) is some(contract) { @signed = contract }
+    if @office.run(edit @career) is some(offer) { @chosen = offer.contract }
   })
 
   frame.text()
 }
 
-test "the board lists the offers, and Enter signs the chosen one" {
+test "the board lists the offers, and Enter chooses the selected one" {
   var at = visit(Books { seed: 1 })
   screen = at.press("\x1b[B")
   second = at.office.board.offers[1].contract
@@ -25,9 +25,9 @@ test "the board lists the offers, and Enter signs the chosen one" {
     expect screen.contains(part)
   }
 
-  expect at.signed is none
+  expect at.chosen is none
   _ = at.press("\r")
-  expect at.signed == second
+  expect at.chosen == second
 }
 
 test "an offer's row gives the terms that it was certified on" {
@@ -56,7 +56,7 @@ test "a new part brings the jobs that were out of reach, certified for the new t
   expect at.press("e").contains("You don't have the cash for that engine")
   expect at.press("t\r").contains("Tank: Barrel")
   expect at.office.board.out_of_reach.size < before
-  expect at.signed is some(contract) and at.career.can_sign(contract)
+  expect at.chosen is some(contract) and at.career.can_sign(contract)
 }
 
 test "the loan is repaid by the thousand, or with all the cash" {
@@ -80,5 +80,5 @@ test "whatever is done in the office, every offer on the board can still be sign
 test "an empty board can't be signed" {
   var at = visit(Books { seed: 1 })
   at.office.board = Board {}
-  expect at.press("\r").contains("No route was found") and at.signed is none
+  expect at.press("\r").contains("No route was found") and at.chosen is none
 }

@@ -106,7 +106,7 @@ def follow_the_advice(game, key):
 def do_a_first_job():
     game = Game("new", "--seed", "1")
     game.wait_for("Above the Yard")
-    game.press("\r")
+    game.press("\ry")
     assert "This plan catches" in follow_the_advice(game, "w"), game.screen()
     game.press("2" + RIGHT)
     screen = follow_the_advice(game, "s")
@@ -145,7 +145,7 @@ def watch_the_longest_job_on_a_large_screen():
     game = Game("veteran", columns=240, rows=70)
     game.wait_for("Two around Tarn")
     print(f"the hardest board took {time.monotonic() - started:.2f} s")
-    game.press(DOWN * 3 + "\r")
+    game.press(DOWN * 3 + "\ry")
 
     started = time.monotonic()
     game.press("w" * 39)
