@@ -1,4 +1,6 @@
+import ./board { Kind }
 import ./samples { sexton_books }
+import ./tug { Tug }
 
 type Visit { career: Career, office: Office, session: ui.Session, chosen: Contract? = none }
 
@@ -57,6 +59,27 @@ test "a new part brings the jobs that were out of reach, certified for the new t
   expect at.press("t\r").contains("Tank: Barrel")
   expect at.office.board.out_of_reach.size < before
   expect at.chosen is some(contract) and at.career.can_sign(contract)
+}
+
+// A better engine or tank brings harder jobs to this board, which push the easiest off it.
+const crowded = Books {
+  seed: 1,
+  cash: 30_000,
+  deliveries: 8,
+  tug: Tug { engine: :heron, tank: :barrel },
+}
+
+fn Visit.row_of(self, kind: Kind) -> Int? {
+  @office.board.offers.find_where(offer => offer.kind == kind)
+}
+
+test "a job stays selected when a new tank moves it, and the first is if it leaves the board" {
+  var at = visit(crowded)
+  kind = each(Kind.pair, Kind.low_orbit)
+  row = at.row_of(kind) else panic("it isn't offered")
+  _ = at.press("\x1b[B".repeat(row) + "t")
+  expect at.row_of(kind) != row and (at.row_of(kind) is none) == (kind == :low_orbit)
+  expect at.office.selected == (at.row_of(kind) else 0)
 }
 
 test "the loan is repaid by the thousand, or with all the cash" {
