@@ -82,6 +82,21 @@ test "a job stays selected when a new tank moves it, and the first is if it leav
   expect at.office.selected == (at.row_of(kind) else 0)
 }
 
+test "whatever is done in the office, Enter gives the selected job if it's there, or else the first" {
+  set_time_limit(120s)
+  var at = visit(crowded)
+  row = each(1, 4)
+  _ = at.press("\x1b[B".repeat(row))
+  wanted = at.office.board.offers[row].contract.job.derelicts
+  at.session.send_event(
+    each(at.session.active_events().filter(event => event is :key(:char(_), _)))
+  )
+  _ = at.press("\r")
+  contracts = at.office.board.offers.map(offer => offer.contract)
+  expect at.chosen
+    == (contracts.first_where(each => each.job.derelicts == wanted) else contracts[0])
+}
+
 test "the loan is repaid by the thousand, or with all the cash" {
   var at = visit(Books { seed: 1, cash: 70_000 })
   expect at.press("p").contains("cash 69,000 cr   owed 59,000 cr")
