@@ -184,8 +184,12 @@ fn Office.buy(edit self, edit career: Career, part: Part) {
     return
   }
 
+  // A board has one job of a kind, and a new part doesn't change which.
+  kind = @board.offers.get(@selected)?.kind
+  posted = career.board()
   self = Office {
-    board: career.board(),
+    board: posted,
+    selected: posted.offers.find_where(offer => kind == offer.kind) else 0,
     notice: "The new {part.name} is fitted, and the routes have been flown again with it.",
   }
 }
