@@ -98,6 +98,33 @@ test "the career is saved while a dialog is open" with scenarios {
   })
 }
 
+test "q saves and quits from the question about a crash, and doesn't answer it" with scenarios {
+  on_a_machine(() => {
+    game = start_game()
+    press(game, "\ry3" + "s".repeat(40) + " ", "Fly it anyway?")
+    expect quit(game) == 0
+
+    again = start_game("now 0h00")
+    expect screen(again).contains("fwd -400.0")
+    press(again, " ", "Fly it anyway?")
+  })
+}
+
+test "q saves and quits from the help and the other questions, and answers none" with scenarios {
+  (keys, dialog, next_time) = each(
+    ("p?", "CATCHING", "owed 59,000 cr"),
+    ("\ryw?", "Keys in flight", "fwd 10.0"),
+    ("\rywg", "Give up this job?", "fwd 10.0"),
+    ("p\r", "Sign for this job?", "owed 59,000 cr"),
+  )
+  on_a_machine(() => {
+    game = start_game()
+    press(game, keys, dialog)
+    expect quit(game) == 0
+    _ = start_game(next_time)
+  })
+}
+
 test "with no folder named, the career is kept in the user's data folder" with scenarios {
   (settings, kept) = each(
     (["HOME=/ann", "LANG=C"], "/ann/.local/share/salvage/career.json"),
