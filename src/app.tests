@@ -311,6 +311,18 @@ test "no key on any screen opens a dialog that time runs behind" {
   }
 }
 
+test "after any key on any screen, q quits and leaves the career as it is" {
+  var playing = game_with_plan(each(sample_route(), crashing_plan()))
+
+  // A job that's paused, one that's running, its debrief, its route, the office and the help.
+  _ = playing.press(each("", " y", "gy", "gyr", "gy\r", "?"))
+  playing.session.send_event(each(playing.session.active_events()))
+  _ = playing.press("")
+  before = playing.app.career
+  _ = playing.press("q")
+  expect playing.session.has_quit() and playing.app.career == before
+}
+
 type Input = key(choice: u8, times: u8) | beats(u8) | resize(columns: u8, rows: u8)
 
 test "whatever is pressed, the past stands, no crash comes unasked, and the career reads back" (
