@@ -91,13 +91,22 @@ pub fn App.run(edit self) {
   }
 
   if is_done { @screen = screen_for(@career) }
-  if is_typed("q") { ui.quit() }
+  quit_at_q()
   if is_typed("?") { @open_help() }
   match @dialog else return {
     :sign(offer) => @ask_about_signing(offer)
     :give_up => @ask_about_giving_up()
     :help(page) => @dialog = help.run(page).map(next => Dialog.help(next))
   }
+}
+
+// An open dialog would keep an ordinary shortcut from getting the key.
+fn quit_at_q() {
+  ui.intercept_keys(event => {
+    is_q = event is :key(:char('q'), :plain)
+    if is_q { ui.quit() }
+    is_q
+  })
 }
 
 fn App.open_help(edit self) {
