@@ -1,8 +1,7 @@
 # Notes
 
 ## Open questions about the spec
-- The spec doesn't say who sets a contract's fuel budget, or who pays for it. Here the tug leaves with exactly the budget in its tank, and the player is billed afterward for what was burned. So a better engine or tank brings harder jobs, but never more room for error. The alternative is that the player buys fuel, up to a full tank.
-- It doesn't say what happens to a player who can't pay. Here an unpaid bill joins the debt, so a career can't be lost, only set back. The alternative is to lose the tug at some level of debt.
+None.
 
 ## Rules that must always hold
 1. The tug flies exactly the path that I was shown, however fast time runs, and changing my plan never changes the past.
@@ -31,7 +30,9 @@
 - A budget is 12% to 40% more than the found route needs, and a job is out of reach if that doesn't fit the tank. A deadline is half as long again as the route, plus 12 hours. With two routes, the budget is from the one that needs more fuel, and the deadline from the one that takes longer.
 - A signed job keeps its terms, so a slingshot in an old save may need its flyby.
 - A flyby's bonus is for entering the named moon's sphere, and is paid on delivery. The flyby is optional, and the board says so. Throughout such a job, the cockpit says that the flyby has been made, that the plan will make it, or that the plan misses it, whether or not the plan delivers.
-- Fuel costs 1 cr for each kg. Interest is 0.2% a day, on no more than the first 60,000 cr, and the calendar moves only in flight or by waiting.
+- The tug leaves with exactly the budget in its tank, and the player is billed afterward for what it burned, at 1 cr for each kg.
+- A bill that cash can't cover joins the debt, and the tug is never lost.
+- Interest is 0.2% a day, on no more than the first 60,000 cr, and the calendar moves only in flight or by waiting.
 - Play goes on after the loan is paid off.
 - `q` saves and quits from anywhere, even the help or a question, which it leaves unanswered.
 - The career is saved every second and at the end. If that fails there's a warning, and at the end the career is printed instead. Only one game can have a career open.
