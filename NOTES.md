@@ -24,7 +24,8 @@ None.
 - The closest approach is sought from the last burn at or before the cursor, as far as those 1.2 laps. If the tug starts out of reach and drawing away, the next pass is marked, even if it's further off.
 - Any edit or move of the cursor stops time, and so does the help, in a replay too. Unless the plan delivers, time also stops after the last burn, and then at each event and at the cursor. Such a plan always stops an hour before its end too, even with burns to come.
 - Undo goes back only as far as when time last ran, or the program started.
-- The board has the five hardest kinds of job that the player has the deliveries and the tug for, leaving out any that no route was found for that day. A slingshot job needs two: one that earns the bonus, and one that never enters that moon's sphere. It changes when the calendar does, and a new part only changes its budgets and what's in reach.
+- The board has the five hardest kinds of job that the player has the deliveries and the tug for, leaving out any that no route was found for that day. It changes when the calendar does, and a new part only changes its budgets and what's in reach.
+- A slingshot job needs two routes: one that earns the bonus, and one that never enters that moon's sphere. If either isn't found, it's left off that day's board.
 - After a purchase, the same job stays selected if it's still on the board. Otherwise the first is.
 - Enter on the board asks first, giving the kind of job, its derelicts, its pay and what giving up costs. `n` or Esc goes back with nothing changed, and the board's keys do nothing meanwhile.
 - A budget is 12% to 40% more than the found route needs, and a job is out of reach if that doesn't fit the tank. A deadline is half as long again as the route, plus 12 hours. With two routes, the budget is from the one that needs more fuel, and the deadline from the one that takes longer.

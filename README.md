@@ -34,7 +34,7 @@ The proofs are about calls that return. Overflow and the like aren't ruled out, 
 - **A catch needs position and speed, and nothing more.** A derelict is picked up in just the minutes when the tug, uncrashed, is within 100 km and 10 m/s of it, and is never dropped. A job is delivered just when the same holds at the Yard with every derelict in tow. Working out where things are and how fast they move is only tested, and so is one fact that "nothing more" rests on: that a thing on an orbit stays between its nearest and farthest distances from each body.
 - **A burn is paid for by all that it moves:** the hull, the tank, the fuel and every derelict in tow. Fuel never goes up in flight, any burn takes some while there's some to take, and more mass never makes a burn cheaper. A burn that the fuel can't cover is cut to the share that it does. The change of velocity that a burn makes, and how near its cost is to the rocket equation, are only tested.
 - **Money adds up.** Every line of the statement is for what has happened, never for what was only planned: the fee and any bonus on delivery, the fuel burned, the rescue or repairs, and the interest. Only a finished job is settled. That books just those amounts, and moves the calendar by the minutes flown, or by one if there were none, so the job can't be signed or paid again. Otherwise what you're worth changes only by a day's interest or a part's price. Setting the fees, and showing the amounts, are only tested.
-- **The bonus is as foretold.** A flyby counts from the tug's first minute in the moon's sphere, and is never lost. If the forecast has it as made or planned, flying that plan to delivery pays the bonus, and if it has it as missed, that pays none. Putting the forecast into words on the screen is only tested.
+- **The bonus is as foretold.** Unless the tug has crashed, a flyby counts just when it has been in the moon's sphere at some minute so far. If the forecast has it as made or planned, flying that plan to delivery pays the bonus, and if it has it as missed, that pays none. Putting the forecast into words on the screen is only tested.
 - **Any career reads back exactly as it was saved,** down to the last bit of its path. Nothing is saved until the game has taken a lock that it shares with no other, and has read a file or found it missing. A career that it has read is the one that it starts with. That the lock is the folder's and is kept to the end, that it saves to the file that it read, when it saves, and that the file survives, are only tested.
 
 ## What's only tested

@@ -1,4 +1,4 @@
-import ./craft { Craft }
+import ./craft { Burn, Craft }
 import ./flight { Flight }
 
 const best_tug = Tug { engine: :comet, tank: :reservoir }
@@ -71,6 +71,13 @@ test "a slingshot's budget is from the thirstier route, and its deadline from th
 
   expect 0 <= terms.fuel - max(needs[0], needs[1]) * (100 + margin) / 100 < 10
   expect 0 <= terms.deadline - (max(flights[0].end(), flights[1].end()) * 3 / 2 + 720) < 60
+}
+
+test "a slingshot isn't offered unless its second route delivers, and keeps out of the sphere" {
+  var rng = random.new(0)
+  lead = find_lead(:pell_slingshot, 0, edit rng) else panic("no route")
+  direct: Plan? = each(none, Map<Int, Burn>(), lead.route)
+  expect Lead { ..lead, direct }.offer(:pell_slingshot, 0, best_tug) is none
 }
 
 test "at least two in three slingshots have a direct route too" {
