@@ -4,26 +4,28 @@
 None.
 
 ## Rules that must always hold
-1. The tug flies exactly the path that I was shown, however fast time runs, and changing my plan never changes the past.
+1. The tug flies exactly the path that I was shown, however fast time runs, and changing my plan never changes the past. If I rewind in the simulator and fly the same plan again, the tug takes exactly the same path.
 2. Any crash ahead is marked, and time doesn't run toward it until I've said yes.
 3. Every contract that I'm offered can be done with my tug, on its fuel and by its deadline, towing included, both with its flyby and without it. The route that I'm shown after a failure does it, and earns any bonus.
 4. A derelict is caught only when I match its position and speed, and a job is done only when all of its derelicts are home.
 5. No burn is free, fuel never comes from nowhere, and towing never makes a burn cheaper.
 6. I'm paid once for a job, only if I did it, and no money appears or vanishes.
-7. If the cockpit says that my plan makes the flyby, and I fly that plan to delivery, I'm paid the bonus. If it says that the plan misses, I'm not.
+7. In a real job, if the cockpit says that my plan makes the flyby, and I fly that plan to delivery, I'm paid the bonus. If it says that the plan misses, I'm not.
 8. No job is signed unless I've pressed `y` to a question about that very job.
-9. My career is never lost: it comes back as I left it, even in mid-flight, and a save that can't be read is left alone.
+9. My career is never lost: it comes back as I left it, even in mid-flight or in the simulator, and a save that can't be read is left alone.
+10. Nothing that I do in the logbook or the simulator changes my cash, debt, calendar, deliveries, tug or board. Neither can be reached while a real job is under way.
+11. Every job that's settled is logged exactly once, with what was really booked. After that only its best changes, and only to the lower fuel of a delivery that I flew.
 
 ## Other rules
 - Time goes in whole minutes. A burn takes no time, and there's at most one in a minute.
 - Only one body pulls at a time: a moon within its sphere, and otherwise the planet. Moons, derelicts and the Yard keep to fixed orbits.
 - Catching and docking happen by themselves. A derelict can't be let go, and there's no pay for part of a job.
 - A burn that the fuel can't cover goes as far as the fuel does. An empty tank doesn't end the job.
-- A job fails by a crash, which costs 2,500 cr, or by the deadline or giving up, which cost 500 cr. It can't be tried again, so giving up before the tug has left still moves the calendar by a minute.
+- A job fails by a crash, which costs 2,500 cr, or by the deadline or giving up, which cost 500 cr. It can't be signed again, so giving up before the tug has left still moves the calendar by a minute.
 - The forecast runs to the end of the job, but the map draws only 1.2 laps past the cursor or the last burn, unless the rest ends in a crash.
 - The closest approach is sought from the last burn at or before the cursor, as far as those 1.2 laps. If the tug starts out of reach and drawing away, the next pass is marked, even if it's further off.
 - Any edit or move of the cursor stops time, and so does the help, in a replay too. Unless the plan delivers, time also stops after the last burn, and then at each event and at the cursor. Such a plan always stops an hour before its end too, even with burns to come.
-- Undo goes back only as far as when time last ran, or the program started.
+- Undo goes back only as far as when time last ran, or the program or the simulator's run started. A rewind isn't undone, and doesn't stop earlier edits from being undone.
 - The board has the five hardest kinds of job that the player has the deliveries and the tug for, leaving out any that no route was found for that day. It changes when the calendar does, and a new part only changes its budgets and what's in reach.
 - A slingshot job needs two routes: one that earns the bonus, and one that never enters that moon's sphere. If either isn't found, it's left off that day's board.
 - After a purchase, the same job stays selected if it's still on the board. Otherwise the first is.
@@ -35,5 +37,10 @@ None.
 - A bill that cash can't cover joins the debt, and the tug is never lost.
 - Interest is 0.2% a day, on no more than the first 60,000 cr, and the calendar moves only in flight or by waiting.
 - Play goes on after the loan is paid off.
+- The logbook keeps the newest 50 jobs, and opens on the newest. An older save starts with none, and its job in progress is logged when it's settled.
+- A best is the least fuel burned in a delivery, real or simulated, that made any flyby. A tie isn't a new best, and a run that took over the Yard's route never counts, even after an edit, a rewind or a restart.
+- The simulator has the job as it was signed. A run starts with the whole plan that the real job ended with, and its own plan is dropped when it's left. Taking over a route that has already delivered opens on the run's result.
+- Backspace goes back to the last burn that has fired, even an empty one, or else to 0h00. In a real job's cockpit it only says that it can't, and time runs on.
+- A career that's left in the simulator opens there, even on a run's result. One that's left elsewhere in the logbook opens on the board.
 - `q` saves and quits from anywhere, even the help or a question, which it leaves unanswered.
 - The career is saved every second and at the end. If that fails there's a warning, and at the end the career is printed instead. Only one game can have a career open.
