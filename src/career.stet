@@ -1,8 +1,9 @@
-// The player's money, tug and current job.
+// The player's money, tug, current job and past ones.
 import json { Json }
 import ./board { Board }
 import ./contract { Contract, Credits }
 import ./flight { Flight, Plan }
+import ./logbook { Entry, Logbook, max_entries }
 import ./sky { Time, minutes_per_day }
 import ./tug { Tug }
 
@@ -123,7 +124,11 @@ pub proof fn the_bonus_is_as_foretold(earlier: Flight, ended: Mission, books: Bo
   flight.a_flyby_counts_from_its_first_minute_on(earlier, earlier.end())
 }
 
-pub type Career { pub readonly books: Books, pub readonly mission: Mission? }
+pub type Career {
+  pub readonly books: Books,
+  pub readonly mission: Mission?,
+  pub readonly logbook: Logbook,
+}
   // The job being flown is the one that was certified, and it was certified for this tug.
   claim if @mission is some(current) {
     identical(current.flight.job, current.contract.job)
@@ -140,10 +145,14 @@ pub type Career { pub readonly books: Books, pub readonly mission: Mission? }
   }
   claim every method except [settle, wait_a_day, buy] { @books.worth() == old @books.worth() }
 
-pub fn Career.new(books: Books) -> Career {
-  claim result.books == books and result.mission is none
+  // Nothing else writes in the logbook.
+  claim every method except [settle] { identical(@logbook, old @logbook) }
 
-  Career { books, mission: none }
+pub fn Career.new(books: Books, logbook: Logbook = []) -> Career {
+  claim result.books == books and result.mission is none
+  claim identical(result.logbook, logbook)
+
+  Career { books, mission: none, logbook }
 }
 
 pub fn Career.board(self) -> Board {
@@ -213,7 +222,7 @@ pub fn Career.give_up(edit self) {
   current.is_given_up = true
 }
 
-// Ends the mission where it is, and books its statement.
+// Ends the mission where it is, books its statement, and logs it.
 pub fn Career.settle(edit self) {
   claim @mission is none and @books.tug == old @books.tug
   claim if old @mission is some(ended) {
@@ -235,8 +244,28 @@ pub fn Career.settle(edit self) {
       == old @books.deliveries + if ended.flight.state().status == :delivered { 1 } else { 0 }
   }
 
+  // The logbook gains one entry, at the front, and loses only what was its fiftieth.
+  claim @logbook.size == min(old @logbook.size + 1, 50)
+  claim every index in 1..@logbook.size { identical(@logbook[index], (old @logbook)[index - 1]) }
+
+  // That entry is for this job, and has what was really booked.
+  claim if old @mission is some(ended) {
+    entry = @logbook[0].value
+    identical(entry.contract, ended.contract)
+      and identical(entry.plan, ended.flight.plan)
+      and entry.record.total == @books.worth() - old @books.worth()
+      and entry.record.fuel * credits_per_kg == ended.statement(old @books).fuel
+      and (entry.record.ending == :delivered) == (@books.deliveries > old @books.deliveries)
+      and (entry.record.ending == :crashed) == (ended.flight.state().status == :crashed)
+      and (entry.record.ending == :overdue) == (ended.flight.state().status == :overdue)
+      and entry.best == logbook.score(ended.flight)
+  }
+
   ended = @mission.take() else panic("only a mission can be settled")
-  @books.add(ended.statement(@books).total())
+  total = ended.statement(@books).total()
+  @books.add(total)
+  @logbook.truncate(max_entries - 1)
+  @logbook.insert(0, Frozen.of(Entry.new(ended.contract, ended.flight, total)))
 
   // If no time went by, the same board would be posted again.
   @books.clock += max(ended.flight.now, 1)

@@ -1,4 +1,9 @@
-import ./samples { crashing_plan, sample_career, sample_route }
+import ./craft { Burn }
+import ./logbook { Ending, Record }
+import ./samples {
+  crashing_plan, sample_career, sample_route, settled_career, sexton_career, sexton_direct,
+  sexton_slingshot,
+}
 
 // Flies a plan for this long, and settles up.
 fn settled(plan: Plan, minutes: Size) -> (Statement, Books) {
@@ -83,4 +88,30 @@ test "a day's wait brings other derelicts" {
   before = career.board().offers[0].contract.job.derelicts
   career.wait_a_day()
   expect career.board().offers[0].contract.job.derelicts != before and career.books.cash == 880
+}
+
+test "a settled job is logged with how it ended, what was booked and what was burned" {
+  (plan, minutes, ending, total, fuel) = each(
+    (sample_route(), 9999, Ending.delivered, 1726, 1185),
+    (sample_route(), 500, Ending.given_up, -1112, 570),
+    (crashing_plan(), 157, Ending.given_up, -1400, 886),
+    (crashing_plan(), 158, Ending.crashed, -3400, 886),
+    (Map<Int, Burn>(), 9999, Ending.overdue, -750, 0),
+  )
+  career = settled_career(plan, minutes)
+  [entry] = career.logbook else panic("it has one entry")
+  expect entry.record == Record { ending, total, fuel, route_fuel: 1185 }
+  expect career.books.worth() == 1000 - 60_000 + total
+  expect entry.plan == plan and entry.contract == sample_career().mission?.contract
+  expect entry.best == if ending == :delivered { some(fuel) } else { none }
+}
+
+test "a job with a flyby has a best only if the delivery made it" {
+  var career = sexton_career()
+  makes_flyby = each(false, true)
+  career.replan(if makes_flyby { sexton_slingshot() } else { sexton_direct() })
+  career.fly(9999)
+  career.settle()
+  expect career.logbook[0].record.ending == :delivered
+  expect career.logbook[0].best == if makes_flyby { some(1222) } else { none }
 }

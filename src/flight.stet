@@ -3,6 +3,7 @@
 import ./craft { Burn }
 import ./job { Job, State, is_alongside }
 import ./sky { yard }
+import ./tug { Mass }
 
 // The burns, by the minute at which each one fires.
 pub type Plan = Map<Int, Burn>
@@ -131,6 +132,7 @@ pub fn Flight.at(self, minute: Int) -> State { @path.value[minute] }
 pub fn Flight.state(self) -> State { @at(@now) }
 pub fn Flight.outcome(self) -> State { @at(@end()) }
 pub fn Flight.is_over(self) -> Bool { @now == @end() }
+pub fn Flight.burned(self) -> Mass { @job.fuel - @state().fuel }
 
 pub fn Flight.fly(edit self, minutes: Size) {
   claim @now == min(old @now + minutes, @end())

@@ -39,6 +39,15 @@ pub fn sample_career() -> Career {
   career
 }
 
+// That career, once it has flown this plan for so long and settled up.
+pub fn settled_career(plan: Map<Int, Burn>, minutes: Size) -> Career {
+  var career = sample_career()
+  career.replan(plan)
+  career.fly(minutes)
+  career.settle()
+  career
+}
+
 // A career whose board has Sexton 6, the slingshot past Pell.
 pub const sexton_books = Books {
   seed: 1,

@@ -5,15 +5,23 @@ import ./career { Books, Career }
 import ./contract { Contract, Pay }
 import ./flight { Plan }
 import ./job { Job }
+import ./logbook { Entry, Logbook, Record, max_entries }
+import ./tug { Mass }
 
 data SavedMission { job: Job, route: Plan, pay: Pay, plan: Plan, now: Size, is_given_up: Bool }
-data Saved { books: Books, mission: SavedMission? }
-Saved is Json { is_saved = true }
+data SavedEntry { job: Job, route: Plan, pay: Pay, plan: Plan, record: Record, best: Mass? }
+type SavedLogbook = List<SavedEntry> where it.size <= max_entries
+data Saved { books: Books, mission: SavedMission?, logbook: SavedLogbook = [] }
+
+Saved is Json {
+  is_saved = true
+  omits_defaults = true
+}
 
 pub data ImpossibleMission {}
 
 ImpossibleMission is Shown {
-  fn text(self) -> LogLine { "its job isn't one that could have been signed and flown" }
+  fn text(self) -> LogLine { "it has a job that couldn't have been signed and flown" }
 }
 
 // Whatever the player was doing, they get the same career back, down to the last bit of its path.
@@ -21,7 +29,22 @@ pub proof fn a_career_reads_back(career: Career) {
   claim identical(decode(encode(career).bytes), career)
 }
 
+spec fn SavedEntry.describes(self, entry: Entry) -> Bool {
+  identical(@job, entry.contract.job)
+    and identical(@route, entry.contract.route)
+    and @pay == entry.contract.pay
+    and identical(@plan, entry.plan)
+    and @record == entry.record
+    and @best == entry.best
+}
+
+spec fn describes_logbook(saved: [SavedEntry], entries: [Frozen<Entry>]) -> Bool {
+  saved.size == entries.size
+    and every index, entry in saved { entry.describes(entries[index].value) }
+}
+
 spec fn Saved.describes(self, career: Career) -> Bool {
+  if not describes_logbook(@logbook, career.logbook) { return false }
   mission = @mission else return @books == career.books and career.mission is none
   @books == career.books
     and career.mission is some(current)
@@ -90,7 +113,35 @@ fn Saved.of(career: Career) -> Saved {
     is_given_up: current.is_given_up,
   })
 
-  Saved { books: career.books, mission }
+  entries = career.logbook.map(entry => SavedEntry {
+    job: entry.contract.job,
+    route: entry.contract.route,
+    pay: entry.contract.pay,
+    plan: entry.plan,
+    record: entry.record,
+    best: entry.best,
+  })
+
+  Saved { books: career.books, mission, logbook: entries }
+}
+
+fn read_logbook(saved: SavedLogbook) -> Logbook {
+  claim every original: Logbook {
+    if describes_logbook(saved, original) { succeeds and identical(result, original) }
+  }
+
+  var entries = List<Frozen<Entry>>()
+  for entry in saved {
+    contract = Contract.certify(entry.job, entry.route, entry.pay) else fail ImpossibleMission {}
+    entries.push(Frozen.of(Entry {
+      contract,
+      plan: entry.plan,
+      record: entry.record,
+      best: entry.best,
+    }))
+  }
+
+  entries
 }
 
 fn Saved.career(self) -> Career {
@@ -98,7 +149,7 @@ fn Saved.career(self) -> Career {
     if @describes(original) { succeeds and identical(result, original) }
   }
 
-  var career = Career.new(@books)
+  var career = Career.new(@books, read_logbook(@logbook))
   if @mission is some(mission) {
     signed = Contract.certify(mission.job, mission.route, mission.pay)
       else fail ImpossibleMission {}

@@ -1,5 +1,5 @@
 import ./craft { Burn }
-import ./samples { sample_career, sample_route }
+import ./samples { sample_career, sample_route, settled_career }
 import ./tug { Tug }
 
 test "a career between jobs reads back" (books: Books) {
@@ -12,6 +12,15 @@ test "a flight reads back, down to the last bit of its path" (minute: u8, burn: 
   career.replan(plan)
   career.fly(flown)
   if each(false, true) { career.give_up() }
+  expect decode(encode(career)) == career
+}
+
+test "a logbook reads back, with or without a job under way" (minute: u8, burn: Burn, flown: u16) {
+  var plan = sample_route()
+  plan[minute] = burn
+  var career = settled_career(each(plan, sample_route()), flown)
+  expect decode(encode(career)) == career
+  career.sign(career.board().offers[0].contract)
   expect decode(encode(career)) == career
 }
 
@@ -48,6 +57,19 @@ test "a slingshot job that needs its flyby, from an old save, keeps its terms an
   expect statement.fee == 7050 and statement.bonus == 4000
   career.settle()
   expect career.books.deliveries == 7 and career.books.cash == 1000 + statement.total()
+}
+
+test "an old save has an empty logbook, until its job is settled" {
+  var career = decode(each(mid_job, mid_slingshot))
+  signed = career.mission?.contract
+  expect career.logbook.is_empty()
+  career.settle()
+  expect career.logbook.size == 1 and career.logbook[0].contract == signed
+}
+
+test "an entry whose route doesn't do its job is refused" {
+  saved = encode(settled_career(sample_route(), 0))
+  expect decode(saved.replace(`"fuel":1400`, `"fuel":900`)) fails ImpossibleMission {}
 }
 
 test "a job that couldn't be signed or flown is refused" {
