@@ -1,5 +1,6 @@
 // The whole state of the program, and the moves between its screens.
 import extra/term_ui as ui
+import ./archive { Archive }
 import ./board { Offer }
 import ./career { Career, Mission, rescue_fee }
 import ./cockpit { Cockpit }
@@ -11,8 +12,13 @@ import ./show { caution }
 import ./throttle { Throttle }
 import ./widgets { is_typed }
 
-// Every screen but the office is about the career's mission.
-type Screen = office(Office) | flying(Cockpit) | debrief | replay(Replay)
+// The last three are about the career's mission. The archive keeps the office as it was left.
+type Screen =
+  | office(Office)
+  | archive(Archive, behind: Office)
+  | flying(Cockpit)
+  | debrief
+  | replay(Replay)
 
 type Dialog = sign(Offer) | give_up | help(help.Page)
 
@@ -21,7 +27,7 @@ pub type App { pub readonly career: Career, screen: Screen, dialog: Dialog? = no
 
 spec fn suits(screen: Screen, career: Career) -> Bool {
   match screen {
-    :office(_) => career.mission is none
+    :office(_) | :archive(_, _) => career.mission is none
     :flying(_) => career.mission is some(mission) and not mission.is_over()
     :debrief | :replay(_) => career.mission is some(mission) and mission.is_over()
   }
@@ -80,6 +86,11 @@ pub fn App.run(edit self) {
   is_done = match edit @screen {
     :office(desk) => {
       if desk.run(edit @career) is some(offer) { @dialog = :sign(offer) }
+      if is_typed("l") { @screen = :archive(Archive.new(), desk) }
+      false
+    }
+    :archive(visit, behind) => {
+      if visit.run(@career) { @screen = :office(behind) }
       false
     }
     :flying(cockpit) => run_flight(edit cockpit, edit @career, edit @dialog)
@@ -113,6 +124,7 @@ fn App.open_help(edit self) {
   match edit @screen {
     :flying(cockpit) => cockpit.pause()
     :replay(playing) => playing.pause()
+    :archive(visit, _) => visit.pause()
     :office(_) | :debrief => {}
   }
 

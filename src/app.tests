@@ -2,41 +2,12 @@ import sim
 import ./career { Books }
 import ./craft { Burn }
 import ./flight { Plan }
+import ./games { Game, dialog_on, game, game_with_plan }
 import ./samples {
   crashing_plan, sample_career, sample_route, sexton_career, sexton_direct, sexton_slingshot,
 }
 import ./save
 import ./tug { Tug }
-
-type Game { app: App, session: ui.Session }
-
-fn game(career: Career) -> Game {
-  Game { app: App.new(career), session: ui.Session.new((80, 24)) }
-}
-
-fn game_with_plan(plan: Plan) -> Game {
-  var career = sample_career()
-  career.replan(plan)
-  game(career)
-}
-
-// Returns the screen after these keys.
-fn Game.press(edit self, keys: Str) -> Text {
-  @session.send_keys(keys)
-  frame = @session.render((edit provider) => with ui.View = edit provider { @app.run() })
-  frame.text()
-}
-
-// Presses keys that start time, and returns the screen once it has stopped.
-fn Game.fly(edit self, keys: Str) -> Text {
-  var screen = @press(keys)
-  while screen.contains("▶") {
-    @session.advance(50ms)
-    screen = @press("")
-  }
-
-  screen
-}
 
 // The rows of a debrief that end in an amount, with single spaces.
 fn amounts(screen: Str) -> List<Text> {
@@ -48,11 +19,6 @@ fn flyby_on(screen: Str) -> List<Str> {
   ["the flyby has been made", "the plan will make the flyby", "the plan misses the flyby"].filter(
     words => screen.contains(words)
   )
-}
-
-// The rows of the open dialog, with single spaces.
-fn dialog_on(screen: Str) -> List<Text> {
-  screen.lines().filter_map(row => row.split_text("│").get(1)?.words().list().join(" "))
 }
 
 test "signing asks first, and leads to the cockpit" {

@@ -5,7 +5,6 @@ import ./career { Books, Career, Part, credits_per_kg, rescue_fee }
 import ./chart
 import ./contract { Contract, Credits, Pay }
 import ./show { caution, faint, good, heading }
-import ./sky { minutes_per_day }
 import ./widgets
 
 const installment = 1000
@@ -45,10 +44,7 @@ pub fn Office.run(edit self, edit career: Career) -> Offer? {
 
   books = career.books
   owed = if books.debt == 0 { "the tug is yours" } else { "owed {show.credits(books.debt)}" }
-  widgets.bar(
-    "The Yard, day {books.clock / minutes_per_day + 1}",
-    "cash {show.credits(books.cash)}   {owed}",
-  )
+  widgets.bar("The Yard, day {show.day(books.clock)}", "cash {show.credits(books.cash)}   {owed}")
   offers = @board.offers
   @selected = ui.table_list(
     "offers",
@@ -85,6 +81,7 @@ pub fn Office.run(edit self, edit career: Career) -> Offer? {
     ("e t", "buy"),
     ("p P", "repay"),
     ("n", "wait a day"),
+    ("l", "log"),
     ("?", "help"),
     ("q", "quit"),
   ])

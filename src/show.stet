@@ -24,10 +24,18 @@ pub fn duration(minutes: Int) -> Text {
   if days > 0 { "{days}d {hours}" } else { hours }
 }
 
+// The calendar starts at day 1.
+pub fn day(clock: Int) -> Int { clock / minutes_per_day + 1 }
+
 pub fn number(value: F64) -> Text { value.round().to_int_clamped().with_commas() }
 pub fn km(distance: F64) -> Text { "{number(distance)} km" }
 pub fn speed(km_per_second: F64) -> Text { "{number(km_per_second * 1000.0)} m/s" }
 pub fn kg(mass: Int) -> Text { "{mass.with_commas()} kg" }
+
+pub fn best(fuel: Int?) -> Text {
+  if fuel is some(least) { kg(least) } else { "none" }
+}
+
 pub fn credits(amount: Int) -> Text { "{amount.with_commas()} cr" }
 
 pub fn names(job: Job) -> Text { job.derelicts.map(derelict => derelict.name).join(", ") }

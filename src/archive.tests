@@ -1,0 +1,94 @@
+import ./career { Books }
+import ./contract { Contract }
+import ./games { Game, game }
+import ./job { Derelict }
+import ./logbook { Record }
+import ./samples { crashing_plan, sample_career, sample_route, settled_career }
+
+const up = "\x1b[A"
+const down = "\x1b[B"
+const escape = "\x1b"
+
+fn new_game() -> Game { game(Career.new(Books { seed: 1 })) }
+
+test "an empty logbook says so, and Esc goes back to the same job" {
+  var playing = new_game()
+  board = playing.press(down)
+  expect board.contains("l log  ? help  q quit")
+  empty = playing.press("l")
+  expect empty.contains("The logbook is empty")
+  expect playing.press(each("f", "r", up, down, "\r")) == empty
+  expect playing.press(escape) == board and playing.selection().contains("Below the Yard")
+}
+
+test "an entry gives its day, its derelicts, its ending, its total and three amounts of fuel" {
+  (plan, minutes, row) = each(
+    (sample_route(), 9999, "1 Relay 7 delivered 1,726 cr 1,185 kg 1,185 kg 1,185 kg"),
+    (sample_route(), 500, "1 Relay 7 given up -1,112 cr 570 kg 1,185 kg none"),
+    (crashing_plan(), 9999, "1 Relay 7 crashed -3,400 cr 886 kg 1,185 kg none"),
+    (Map(), 9999, "1 Relay 7 overdue -750 cr 0 kg 1,185 kg none"),
+  )
+  var playing = game(settled_career(plan, minutes))
+  _ = playing.press("l")
+  expect playing.selection() == row
+}
+
+test "the widest entry fits the screen" {
+  var job = samples.sample_job()
+  job.derelicts = ["Lantern 19", "Kestrel 17", "Juniper 10"].map(name => Derelict {
+    ..job.derelicts[0],
+    name,
+    mass: 300,
+  })
+
+  contract =
+    Contract.certify(job, sample_route(), contract.Pay { fee: 1 }) else panic("it can be done")
+  record = Record { ending: :delivered, total: -10_500, fuel: 5500, route_fuel: 4400 }
+  entry = Entry { contract, plan: Map(), record, best: 3300 }
+  var playing = game(Career.new(Books { seed: 1 }, [Frozen.of(entry)]))
+  _ = playing.press("l")
+  expect playing.selection()
+    == "1 Lantern 19 delivered -10,500 cr 5,500 kg 4,400 kg 3,300 kg Kestrel 17 Juniper 10"
+}
+
+test "the newest entry is first, and r watches the selected one's route" {
+  var playing = game(settled_career(Map(), 9999))
+  _ = playing.press("\rygy\rl")
+  before = playing.app.career
+  expect playing.selection().starts_with("3 {show.names(before.logbook[0].contract.job)} given up")
+  chosen = playing.press(down)
+  expect playing.selection().starts_with("1 Relay 7 overdue")
+
+  expect playing.fly("r>>>").contains("Delivered at 17h39, with 215 kg to spare")
+  expect playing.press(each("\r", escape)) == chosen and playing.app.career == before
+}
+
+test "a route that's watched from the logbook waits while the help is read" {
+  var playing = game(settled_career(Map(), 0))
+  expect playing.press("lr").contains("▶")
+  expect not playing.press("?").contains("▶")
+}
+
+test "the logbook can't be opened during a job, on its debrief or from its route" {
+  var playing = game(sample_career())
+  before = playing.press(each("", "gy", "gyr"))
+  expect playing.press("l") == before
+}
+
+test "the newest 50 jobs are kept, and the list scrolls to the last" {
+  set_time_limit(120s)
+  var playing = new_game()
+  for _ in 0..51 { _ = playing.press("\rygy\r") }
+  career = playing.app.career
+  expect career.books.cash == 0 and career.books.debt == 84_500
+  expect career.logbook.all(entry => entry.record.total == -500)
+
+  // The first job of all was signed at minute 0.
+  expect career.logbook.map(entry => Int(entry.contract.job.start))
+    == List.filled_by(50, row => 50 - row)
+
+  oldest = career.logbook[49].contract
+  expect playing.press("l" + down.repeat(60)).contains("50 of 50")
+  expect playing.selection().starts_with("1 {show.names(oldest.job)} given up -500 cr 0 kg")
+  expect playing.press("r").contains("delivers at {show.duration(oldest.demonstration().end())}")
+}

@@ -1,0 +1,50 @@
+// The whole game on a screen of 80 by 24, for the tests that press its keys.
+import extra/term_ui as ui
+import extra/tui { Frame }
+import ./app { App }
+import ./career { Career }
+import ./flight { Plan }
+import ./samples { sample_career }
+
+pub data Game { app: App, session: ui.Session }
+
+pub fn game(career: Career) -> Game {
+  Game { app: App.new(career), session: ui.Session.new((80, 24)) }
+}
+
+pub fn game_with_plan(plan: Plan) -> Game {
+  var career = sample_career()
+  career.replan(plan)
+  game(career)
+}
+
+// Returns the screen after these keys.
+pub fn Game.press(edit self, keys: Str) -> Text {
+  @session.send_keys(keys)
+  @frame().text()
+}
+
+fn Game.frame(edit self) -> Frame {
+  @session.render((edit provider) => with ui.View = edit provider { @app.run() })
+}
+
+// The selected row of a list, with single spaces. The top bar is highlighted too, and is left out.
+pub fn Game.selection(edit self) -> Text {
+  ui.highlighted_text(@frame()).lines()[1..].join(" ").words().list().join(" ")
+}
+
+// Presses keys that start time, and returns the screen once it has stopped.
+pub fn Game.fly(edit self, keys: Str) -> Text {
+  var screen = @press(keys)
+  while screen.contains("▶") {
+    @session.advance(50ms)
+    screen = @press("")
+  }
+
+  screen
+}
+
+// The rows of the open dialog, with single spaces.
+pub fn dialog_on(screen: Str) -> List<Text> {
+  screen.lines().filter_map(row => row.split_text("│").get(1)?.words().list().join(" "))
+}
