@@ -1,9 +1,11 @@
 // The player's money, tug, current job and past ones.
+part practice
+
 import json { Json }
 import ./board { Board }
 import ./contract { Contract, Credits }
 import ./flight { Flight, Plan }
-import ./logbook { Entry, Logbook, max_entries }
+import ./logbook { Entry, Logbook, Run, max_entries }
 import ./sky { Time, minutes_per_day }
 import ./tug { Tug }
 
@@ -128,6 +130,7 @@ pub type Career {
   pub readonly books: Books,
   pub readonly mission: Mission?,
   pub readonly logbook: Logbook,
+  pub readonly run: Run?,
 }
   // The job being flown is the one that was certified, and it was certified for this tug.
   claim if @mission is some(current) {
@@ -135,6 +138,9 @@ pub type Career {
       and current.contract.job.tug == @books.tug
       and current.contract.job.start == @books.clock
   }
+
+  // The simulator flies a logged job just as it was signed, and never during a real one.
+  claim if @run is some(current) { current.belongs_to(@logbook) and @mission is none }
 
   // The calendar never goes back, so a job that has left the board stays off it.
   claim every method { @books.clock >= old @books.clock }
@@ -145,24 +151,34 @@ pub type Career {
   }
   claim every method except [settle, wait_a_day, buy] { @books.worth() == old @books.worth() }
 
+  // So the simulator leaves the books alone, and with them the board.
+  claim every method except [settle, wait_a_day, repay, buy] { @books == old @books }
+
   // Nothing else writes in the logbook.
-  claim every method except [settle] { identical(@logbook, old @logbook) }
+  claim every method except [settle, fly_run] { identical(@logbook, old @logbook) }
 
-pub fn Career.new(books: Books, logbook: Logbook = []) -> Career {
+pub fn Career.new(books: Books, logbook: Logbook = [], run: Run? = none) -> Career {
+  proved require if run is some(current) { current.belongs_to(logbook) }
+
   claim result.books == books and result.mission is none
-  claim identical(result.logbook, logbook)
+  claim identical(result.logbook, logbook) and identical(result.run, run)
 
-  Career { books, mission: none, logbook }
+  Career { books, mission: none, logbook, run }
 }
 
 pub fn Career.board(self) -> Board {
-  claim every offer in result.offers { @can_sign(offer.contract) or @mission is not none }
+  claim every offer in result.offers {
+    @can_sign(offer.contract) or @mission is not none or @run is not none
+  }
 
   board.post(@books.seed, @books.clock, @books.deliveries, @books.tug)
 }
 
 pub fn Career.can_sign(self, contract: Contract) -> Bool {
-  @mission is none and contract.job.tug == @books.tug and contract.job.start == @books.clock
+  @mission is none
+    and @run is none
+    and contract.job.tug == @books.tug
+    and contract.job.start == @books.clock
 }
 
 pub fn Career.sign(edit self, contract: Contract) {

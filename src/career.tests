@@ -115,3 +115,58 @@ test "a job with a flyby has a best only if the delivery made it" {
   expect career.logbook[0].record.ending == :delivered
   expect career.logbook[0].best == if makes_flyby { some(1222) } else { none }
 }
+
+// Flies a whole run of an entry with this plan, and says whether it set a new best.
+fn Career.practice(edit self, entry: Size, plan: Plan) -> Bool {
+  @start_run(entry)
+  @replan_run(plan)
+  @fly_run(9999)
+  @run?.is_new_best == true
+}
+
+test "a run's delivery sets the best of its own entry, and changes nothing else" {
+  var career = settled_career(crashing_plan(), 9999)
+  career.sign(career.board().offers[0].contract)
+  career.settle()
+  before = career
+  expect not career.practice(1, crashing_plan()) and not career.practice(1, Map())
+  expect career.logbook == before.logbook
+
+  expect career.practice(1, sample_route()) and career.books == before.books
+  expect career.logbook[0] == before.logbook[0]
+  expect career.logbook[1].value == Entry { ..before.logbook[1].value, best: 1185 }
+}
+
+test "a plan that would deliver sets no best until it has been flown to the end" {
+  var career = settled_career(sample_route(), 0)
+  career.start_run(0)
+  career.fly_run(1058)
+  expect career.logbook[0].best is none
+  career.fly_run(1)
+  expect career.logbook[0].best == 1185
+}
+
+test "only less fuel is a new best, and only with the flyby" {
+  var career = sexton_career()
+  career.settle()
+  expect not career.practice(0, sexton_direct()) and career.logbook[0].best is none
+  for (last_burn, is_new, best) in [
+    (-2859, true, 1230),
+    (-2859, false, 1230),
+    (-2759, true, 1213),
+    (-2809, false, 1213),
+  ] {
+    var plan = sexton_slingshot()
+    plan[3097].forward = last_burn
+    expect career.practice(0, plan) == is_new and career.logbook[0].best == best
+  }
+}
+
+test "nothing can be signed during a run" {
+  var career = settled_career(Map(), 0)
+  offered = career.board().offers[0].contract
+  career.start_run(0)
+  expect not career.can_sign(offered)
+  career.drop_run()
+  expect career.can_sign(offered)
+}

@@ -56,3 +56,17 @@ pub fn Entry.new(contract: Contract, flight: Flight, total: Int) -> Entry {
 
   Entry { contract, plan: flight.plan, record, best: score(flight) }
 }
+
+// A flight in the simulator, of the job at this place in the logbook. `is_new_best` says that it
+// has just ended, and has set one.
+pub data Run { entry: Size, flight: Flight, is_new_best: Bool = false }
+
+pub spec fn Run.belongs_to(self, entries: [Frozen<Entry>]) -> Bool {
+  @entry < entries.size and identical(@flight.job, entries[@entry].contract.job)
+}
+
+// The best that this run sets, if it sets one.
+pub fn Run.improvement_on(self, best: Mass?) -> Mass? {
+  fuel = try score(@flight)
+  if best is some(least) and least <= fuel { none } else { fuel }
+}

@@ -3,15 +3,16 @@
 import json { Json }
 import ./career { Books, Career }
 import ./contract { Contract, Pay }
-import ./flight { Plan }
+import ./flight { Flight, Plan }
 import ./job { Job }
-import ./logbook { Entry, Logbook, Record, max_entries }
+import ./logbook { Entry, Logbook, Record, Run, max_entries }
 import ./tug { Mass }
 
 data SavedMission { job: Job, route: Plan, pay: Pay, plan: Plan, now: Size, is_given_up: Bool }
 data SavedEntry { job: Job, route: Plan, pay: Pay, plan: Plan, record: Record, best: Mass? }
 type SavedLogbook = List<SavedEntry> where it.size <= max_entries
-data Saved { books: Books, mission: SavedMission?, logbook: SavedLogbook = [] }
+data SavedRun { entry: Size, plan: Plan, now: Size, is_new_best: Bool }
+data Saved { books: Books, mission: SavedMission?, logbook: SavedLogbook = [], run: SavedRun? }
 
 Saved is Json {
   is_saved = true
@@ -43,8 +44,23 @@ spec fn describes_logbook(saved: [SavedEntry], entries: [Frozen<Entry>]) -> Bool
     and every index, entry in saved { entry.describes(entries[index].value) }
 }
 
+spec fn SavedRun.describes(self, run: Run) -> Bool {
+  @entry == run.entry
+    and identical(@plan, run.flight.plan)
+    and @now == run.flight.now
+    and @is_new_best == run.is_new_best
+}
+
+spec fn describes_run(saved: SavedRun?, run: Run?) -> Bool {
+  kept = saved else return run is none
+  run is some(current) and kept.describes(current)
+}
+
 spec fn Saved.describes(self, career: Career) -> Bool {
-  if not describes_logbook(@logbook, career.logbook) { return false }
+  if not describes_logbook(@logbook, career.logbook) or not describes_run(@run, career.run) {
+    return false
+  }
+
   mission = @mission else return @books == career.books and career.mission is none
   @books == career.books
     and career.mission is some(current)
@@ -62,6 +78,10 @@ proof fn what_is_saved_is_enough(saved: Saved, one: Career, other: Career) {
   claim identical(one, other)
 
   if one.mission is some(first) and other.mission is some(second) {
+    flight.the_job_and_the_plan_decide_the_path(first.flight, second.flight)
+  }
+
+  if one.run is some(first) and other.run is some(second) {
     flight.the_job_and_the_plan_decide_the_path(first.flight, second.flight)
   }
 }
@@ -122,7 +142,14 @@ fn Saved.of(career: Career) -> Saved {
     best: entry.best,
   })
 
-  Saved { books: career.books, mission, logbook: entries }
+  run = career.run.map(current => SavedRun {
+    entry: current.entry,
+    plan: current.flight.plan,
+    now: current.flight.now,
+    is_new_best: current.is_new_best,
+  })
+
+  Saved { books: career.books, mission, logbook: entries, run }
 }
 
 fn read_logbook(saved: SavedLogbook) -> Logbook {
@@ -144,12 +171,27 @@ fn read_logbook(saved: SavedLogbook) -> Logbook {
   entries
 }
 
+fn SavedRun.run(self, entries: Logbook) -> Run {
+  claim if succeeds { result.belongs_to(entries) and @describes(result) }
+  claim every original: Run {
+    if @describes(original) and original.belongs_to(entries) { succeeds }
+  }
+
+  logged = entries.get(@entry) else fail ImpossibleMission {}
+  var again = Flight.new(logged.contract.job, @plan)
+  again.fly(@now)
+  if again.now != @now { fail ImpossibleMission {} }
+  Run { entry: @entry, flight: again, is_new_best: @is_new_best }
+}
+
 fn Saved.career(self) -> Career {
   claim every original: Career {
     if @describes(original) { succeeds and identical(result, original) }
   }
 
-  var career = Career.new(@books, read_logbook(@logbook))
+  entries = read_logbook(@logbook)
+  run: Run? = if @run is some(saved) { saved.run(entries) } else { none }
+  var career = Career.new(@books, entries, run)
   if @mission is some(mission) {
     signed = Contract.certify(mission.job, mission.route, mission.pay)
       else fail ImpossibleMission {}

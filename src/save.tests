@@ -24,6 +24,15 @@ test "a logbook reads back, with or without a job under way" (minute: u8, burn: 
   expect decode(encode(career)) == career
 }
 
+test "a run reads back, down to the last bit of its path" (minute: u8, burn: Burn, flown: u16) {
+  var career = settled_career(Map(), 0), plan = sample_route()
+  plan[minute] = burn
+  career.start_run(0)
+  career.replan_run(each(plan, sample_route()))
+  career.fly_run(flown)
+  expect decode(encode(career)) == career
+}
+
 // The first version of the game wrote this. Players have such files, so never write it again to
 // make the test pass.
 const mid_job: [u8] = embed "golden/mid_job.json"
@@ -72,6 +81,19 @@ test "an entry whose route doesn't do its job is refused" {
   expect decode(saved.replace(`"fuel":1400`, `"fuel":900`)) fails ImpossibleMission {}
 }
 
+test "a run that has no entry, is past its end or is beside a real job is refused" {
+  var career = settled_career(Map(), 0), working = copy career
+  career.start_run(0)
+  working.sign(working.board().offers[0].contract)
+  saved = encode(career)
+  damaged = each(
+    saved.replace(`"entry":0`, `"entry":1`),
+    saved.replace(`"now":0`, `"now":3001`),
+    json.encode(Saved { ..Saved.of(working), run: Saved.of(career).run }),
+  )
+  expect decode(damaged) fails ImpossibleMission {}
+}
+
 test "a job that couldn't be signed or flown is refused" {
   (from, to) =
     each((`"fuel":1400`, `"fuel":900`), (`"clock":0`, `"clock":1`), (`"now":0`, `"now":3001`))
@@ -85,7 +107,9 @@ test "a file with a field from a later version is refused, so that saving can't 
 }
 
 test "a damaged file is refused or read, and never panics" (position: u16, digit: u8) {
-  var bytes = encode(sample_career()).into_bytes()
+  var practicing = settled_career(sample_route(), 9999)
+  practicing.start_run(0)
+  var bytes = encode(each(sample_career(), practicing)).into_bytes()
   bytes[Int(position) % bytes.size] = '0' + digit % 10
   read = decode(bytes) catch _ { return }
   expect decode(encode(read)) == read
