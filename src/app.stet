@@ -12,10 +12,11 @@ import ./show { caution }
 import ./throttle { Throttle }
 import ./widgets { is_typed }
 
-// The last three are about the career's mission. The archive keeps the office as it was left.
+// The last three are about the career's mission. The archive keeps the office as it was left, if
+// that's where the player came from.
 type Screen =
   | office(Office)
-  | archive(Archive, behind: Office)
+  | archive(Archive, behind: Office?)
   | flying(Cockpit)
   | debrief
   | replay(Replay)
@@ -27,7 +28,8 @@ pub type App { pub readonly career: Career, screen: Screen, dialog: Dialog? = no
 
 spec fn suits(screen: Screen, career: Career) -> Bool {
   match screen {
-    :office(_) | :archive(_, _) => career.mission is none
+    :office(_) => career.mission is none and career.run is none
+    :archive(visit, _) => visit.suits(career)
     :flying(_) => career.mission is some(mission) and not mission.is_over()
     :debrief | :replay(_) => career.mission is some(mission) and mission.is_over()
   }
@@ -38,6 +40,7 @@ pub fn App.new(career: Career) -> App { App { career, screen: screen_for(career)
 fn screen_for(career: Career) -> Screen {
   claim suits(result, career)
 
+  if career.run is not none { return :archive(Archive.new(career), none) }
   mission = career.mission else return :office(Office.new(career))
   if mission.is_over() { :debrief } else { :flying(Cockpit.new(mission.flight)) }
 }
@@ -57,6 +60,19 @@ pub fn App.run(edit self) {
       and allowed == minutes
       and identical(flight, mission.flight)
   }
+
+  // So does the simulator's, and only until its run is over.
+  claim Career.fly_run.calls.size <= 1
+  claim before Career.fly_run(career, minutes) {
+    career.run is some(run)
+      and not run.flight.is_over()
+      and last Throttle.beat(_, flight) returned allowed
+      and allowed == minutes
+      and identical(flight, run.flight)
+  }
+
+  // Nothing that's done in the logbook or the simulator changes the books.
+  claim if old @screen is :archive(_, _) { @career.books == old @career.books }
 
   // Nothing but the player's y says yes to a crash, signs for a job or gives one up.
   claim before Throttle.say_yes(_) {
@@ -86,11 +102,11 @@ pub fn App.run(edit self) {
   is_done = match edit @screen {
     :office(desk) => {
       if desk.run(edit @career) is some(offer) { @dialog = :sign(offer) }
-      if is_typed("l") { @screen = :archive(Archive.new(), desk) }
+      if is_typed("l") { @screen = :archive(Archive.new(@career), desk) }
       false
     }
     :archive(visit, behind) => {
-      if visit.run(@career) { @screen = :office(behind) }
+      if visit.run(edit @career) { @screen = :office(behind else Office.new(@career)) }
       false
     }
     :flying(cockpit) => run_flight(edit cockpit, edit @career, edit @dialog)

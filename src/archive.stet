@@ -4,45 +4,71 @@ import ./career { Career }
 import ./logbook { Entry, Logbook }
 import ./replay { Replay }
 import ./show
+import ./simulator { Simulator }
 import ./widgets { is_typed, key_row }
 
-type View = entries | replay(Replay)
+type View = entries | replay(Replay) | simulator(Simulator)
 
 pub type Archive { selected: Size = 0, view: View = :entries }
 
-pub fn Archive.new() -> Archive { Archive {} }
+pub spec fn Archive.suits(self, career: Career) -> Bool {
+  career.mission is none and (@view is :simulator(_)) == (career.run is not none)
+}
+
+// Opens in the simulator if the career has a run, and otherwise on the newest entry.
+pub fn Archive.new(career: Career) -> Archive {
+  claim career.mission is not none or result.suits(career)
+
+  run = career.run else return Archive {}
+  Archive { selected: run.entry, view: :simulator(Simulator.new(career)) }
+}
 
 pub fn Archive.pause(edit self) {
   match edit @view {
     :entries => {}
     :replay(playing) => playing.pause()
+    :simulator(flying) => flying.pause()
   }
 }
 
 // Draws the screen and handles its keys. Returns true when the player goes back to the board.
-pub fn Archive.run(edit self, career: Career) -> Bool {
+pub fn Archive.run(edit self, edit career: Career) -> Bool {
+  proved require @suits(career)
+
+  claim @suits(career) and not (result and career.run is not none)
+
   match edit @view {
-    :entries => return @run_entries(career)
+    :entries => return @run_entries(edit career)
     :replay(playing) => if playing.run() { @view = :entries }
+    :simulator(flying) => if flying.run(edit career) {
+      career.drop_run()
+      @view = :entries
+    }
   }
 
   false
 }
 
-fn Archive.run_entries(edit self, career: Career) -> Bool {
+fn Archive.run_entries(edit self, edit career: Career) -> Bool {
   @selected = choose_entry(career.logbook, @selected)
   key_row([
     ("↑ ↓", "choose"),
+    ("f", "fly it again"),
     ("r", "watch the route"),
     ("Esc", "back"),
     ("?", "help"),
     ("q", "quit"),
   ])
-  if career.logbook.get(@selected) is some(entry) {
-    if is_typed("r") { @view = :replay(Replay.new(entry.contract)) }
+  if ui.is_pressed(:escape) { return true }
+  entry = career.logbook.get(@selected) else return false
+  if is_typed("r") {
+    @view = :replay(Replay.new(entry.contract))
+  } else if is_typed("f") {
+    career.start_run(@selected)
+    self = Archive.new(career)
   }
 
-  ui.is_pressed(:escape)
+  false
 }
 
 const columns = [

@@ -69,6 +69,13 @@ test "a route that's watched from the logbook waits while the help is read" {
   expect not playing.press("?").contains("▶")
 }
 
+test "the board's selection outlasts a run in the simulator" {
+  var playing = game(settled_career(Map(), 0))
+  board = playing.press(down)
+  expect playing.press("lf").contains("SIMULATOR")
+  expect playing.press("gy" + escape) == board and playing.selection().contains("Below the Yard")
+}
+
 test "the logbook can't be opened during a job, on its debrief or from its route" {
   var playing = game(sample_career())
   before = playing.press(each("", "gy", "gyr"))
@@ -91,4 +98,8 @@ test "the newest 50 jobs are kept, and the list scrolls to the last" {
   expect playing.press("l" + down.repeat(60)).contains("50 of 50")
   expect playing.selection().starts_with("1 {show.names(oldest.job)} given up -500 cr 0 kg")
   expect playing.press("r").contains("delivers at {show.duration(oldest.demonstration().end())}")
+  expect playing.press("\rf").contains("SIMULATOR  {show.names(oldest.job)}")
+  expect playing.fly(">>> ").contains("due in 1h00")
+  expect playing.fly(" ").contains("The deadline passed")
+  expect playing.press("\r").contains("50 of 50")
 }

@@ -5,6 +5,7 @@ import ./app { App }
 import ./career { Career }
 import ./flight { Plan }
 import ./samples { sample_career }
+import ./save
 
 pub data Game { app: App, session: ui.Session }
 
@@ -43,6 +44,9 @@ pub fn Game.fly(edit self, keys: Str) -> Text {
 
   screen
 }
+
+// The same game, after quitting and starting again.
+pub fn Game.restarted(self) -> Game { game(save.decode(save.encode(@app.career))) }
 
 // The rows of the open dialog, with single spaces.
 pub fn dialog_on(screen: Str) -> List<Text> {

@@ -1,0 +1,116 @@
+// The screens of a run: the cockpit while it's under way, and its result once it has ended.
+import extra/term_ui as ui
+import ./career { Career }
+import ./cockpit { Cockpit }
+import ./flight { Flight }
+import ./logbook { Entry, Run }
+import ./show { caution, danger, good }
+import ./widgets { is_typed, key_row }
+
+pub type Simulator { cockpit: Cockpit, is_asking_to_leave: Bool = false }
+
+pub fn Simulator.new(career: Career) -> Simulator {
+  Simulator { cockpit: Cockpit.new(run_of(career).flight) }
+}
+
+fn run_of(career: Career) -> read Run { career.run else panic("the simulator has a run") }
+
+// A long title is cut short at its end, so the warning comes first.
+fn title(flight: Flight) -> Text { "SIMULATOR  {show.names(flight.job)}" }
+
+pub fn Simulator.pause(edit self) { @cockpit.pause() }
+
+// Draws the simulator and handles its keys. Returns true when the player leaves it.
+pub fn Simulator.run(edit self, edit career: Career) -> Bool {
+  proved require career.run is not none
+
+  claim career.run is not none
+
+  run = run_of(career)
+  if run.flight.is_over() {
+    draw_result(run, career.logbook[run.entry].value)
+    return ui.is_pressed(:enter)
+  }
+
+  @run_cockpit(edit career)
+  @is_asking_to_leave and @ask_about_leaving()
+}
+
+fn Simulator.run_cockpit(edit self, edit career: Career) {
+  flight = run_of(career).flight
+  @cockpit.draw(flight, title(flight))
+  @cockpit.draw_advice(flight)
+  @cockpit.draw_planning_keys()
+  key_row([("g", "leave the simulator")])
+  if is_typed("g") {
+    @cockpit.pause()
+    @is_asking_to_leave = true
+  }
+
+  match @cockpit.watch(flight) else @cockpit.plan(flight) else return {
+    :replan(plan) => career.replan_run(plan)
+    :fly(minutes) => {
+      career.fly_run(minutes)
+      @cockpit.follow(run_of(career).flight)
+    }
+  }
+}
+
+// Returns true at a yes.
+fn Simulator.ask_about_leaving(edit self) -> Bool {
+  var is_leaving = false
+  ui.dialog("leave", "Leave the simulator?", () => {
+    ui.text("Leaving costs nothing. This run is dropped.", style: caution)
+    if ui.is_pressed(:char('y'), help: "leave") { is_leaving = true }
+    if ui.is_pressed(:char('n'), help: "keep flying") or ui.is_pressed(:escape) {
+      @is_asking_to_leave = false
+    }
+
+    ui.key_help()
+  })
+
+  is_leaving
+}
+
+fn headline(flight: Flight) -> Text {
+  (state, time) = (flight.state(), show.duration(flight.now))
+  match state.status {
+    :delivered => "Delivered at {time}, with {show.kg(state.fuel)} of fuel to spare."
+    :crashed => "The tug hit {state.craft.body.title} at {time}."
+    :overdue => "The deadline passed at {time}."
+    :under_way => panic("this run has ended")
+  }
+}
+
+fn verdict(run: Run) -> Str {
+  if run.is_new_best {
+    "That's a new best!"
+  } else if run.flight.state().status != :delivered {
+    "No new best: only a delivery counts."
+  } else if run.flight.flyby() == :missed {
+    "No new best: it missed the flyby."
+  } else {
+    "No new best: that takes less fuel."
+  }
+}
+
+fn draw_result(run: Run, entry: Entry) {
+  ending = logbook.ending_of(run.flight)
+  widgets.bar(title(run.flight), ending.title)
+  ui.column(height: :fill, gap: 1, padding: (3, 1), () => {
+    ui.text(headline(run.flight), style: if ending == :delivered { good } else { danger })
+    ui.column(() => {
+      for (name, fuel) in [
+        ("This run burned", show.kg(run.flight.burned())),
+        ("The Yard's route burns", show.kg(entry.record.route_fuel)),
+        ("Your best", show.best(entry.best)),
+      ] {
+        ui.label("{name.pad_end(24)}{fuel.pad_start(14)}")
+      }
+    })
+
+    ui.text(verdict(run), style: if run.is_new_best { good } else { show.hint })
+  })
+
+  key_row([("Enter", "to the logbook"), ("?", "help"), ("q", "quit")])
+}
