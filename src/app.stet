@@ -10,7 +10,7 @@ import ./office { Office }
 import ./replay { Replay }
 import ./show { caution }
 import ./throttle { Throttle }
-import ./widgets { is_typed }
+import ./widgets { is_backspace, is_typed }
 
 // The last three are about the career's mission. The archive keeps the office as it was left, if
 // that's where the player came from.
@@ -157,6 +157,7 @@ fn run_flight(edit cockpit: Cockpit, edit career: Career, edit dialog: Dialog?) 
   cockpit.draw(flight, show.names(flight.job))
   cockpit.draw_advice(flight)
   cockpit.draw_planning_keys()
+  if is_backspace() { cockpit.refuse_to_rewind() }
   if is_typed("g") {
     cockpit.pause()
     dialog = :give_up

@@ -92,6 +92,18 @@ test "a crash and a missed deadline end the job" {
   expect idle.fly(" ").contains("The deadline passed")
 }
 
+test "Backspace in a real job only says that it can't rewind" {
+  var career = sample_career()
+  career.replan(sample_route())
+  career.fly(500)
+  var playing = game(career)
+  is_running = playing.press(each("", " ")).contains("▶")
+  screen = playing.press("\x7f")
+  expect screen.contains("Only the simulator can rewind.") and playing.app.career == career
+  expect screen.contains("▶") == is_running
+  expect not playing.press("z").contains("rewind")
+}
+
 test "giving up asks first" {
   var playing = game_with_plan(sample_route())
   expect playing.press(" g").contains("Give up this job?")

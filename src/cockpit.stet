@@ -30,6 +30,17 @@ pub type Request = fly(Size) | replan(Plan)
 pub fn Cockpit.follow(edit self, flight: Flight) { @planner.follow(flight) }
 pub fn Cockpit.pause(edit self) { @throttle.pause() }
 
+// Call this once the flight has been rewound. The edits that could be undone still can be, since
+// they were all to burns that are ahead.
+pub fn Cockpit.follow_back(edit self, flight: Flight) {
+  claim @throttle.mode == :paused and @planner.cursor == flight.now
+
+  @throttle.pause()
+  @planner.move_to(flight, flight.now)
+}
+
+pub fn Cockpit.refuse_to_rewind(edit self) { @refusal = :cant_rewind }
+
 pub fn Cockpit.toggle_time(edit self, flight: Flight) {
   if @throttle.is_running() { @throttle.pause() } else { @throttle.start(flight, @planner.cursor) }
 }

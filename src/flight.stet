@@ -141,6 +141,15 @@ pub fn Flight.fly(edit self, minutes: Size) {
   @now = min(@now + minutes, @end())
 }
 
+// Goes back along the same path to the last burn that has fired, or to the start if none has.
+pub fn Flight.rewind(edit self) {
+  claim identical(self, Flight { ..old self, now: @now })
+  claim @now == 0 or (@now < old @now and @plan.has(@now))
+  claim every minute in @now + 1..old @now { not @plan.has(minute) }
+
+  @now = @plan.keys().filter(minute => 0 <= minute < @now).max() else 0
+}
+
 // Whether this plan has just the burns that have fired so far.
 pub fn Flight.shares_past_with(self, plan: Plan) -> Bool {
   claim result == every minute in 0..@now { plan.get(minute) == @plan.get(minute) }

@@ -33,9 +33,19 @@ test "burns that have fired, or that come after a crash, aren't ahead" {
   expect not flight.shares_past_with(crashing_plan())
 }
 
-type Move = fly(u8) | burn(delay: u8, forward: i16, outward: i16)
+test "a rewind goes to the last burn that has fired, even an empty one, or else to the start" {
+  var plan = crashing_plan()  // It burns at minute 60, and crashes at 158.
+  for minute in [-5, 61, 158, 2000] { plan[minute] = Burn {} }
+  (flown, back_to) = each((0, 0), (60, 0), (61, 60), (62, 61), (158, 61))
+  var flight = Flight.new(sample_job(), plan)
+  flight.fly(flown)
+  flight.rewind()
+  expect flight.now == back_to and flight.plan == plan
+}
 
-test "at any pace, and with any changes of plan, the tug flies what a fresh forecast shows" (
+type Move = fly(u8) | rewind | burn(delay: u8, forward: i16, outward: i16)
+
+test "at any pace, and with any rewinds and changes of plan, the tug flies what a fresh forecast shows" (
   moves: List<Move>,
 ) {
   var flight = Flight.new(sample_job())
@@ -46,6 +56,7 @@ test "at any pace, and with any changes of plan, the tug flies what a fresh fore
         flight.fly(minutes)
         expect flight.state() == forecast
       }
+      :rewind => flight.rewind()
       :burn(delay, forward, outward) => {
         var plan = copy flight.plan
         plan[flight.now + delay] = Burn { forward, outward }

@@ -34,6 +34,13 @@ pub fn Game.selection(edit self) -> Text {
   ui.highlighted_text(@frame()).lines()[1..].join(" ").words().list().join(" ")
 }
 
+pub fn Game.beat(edit self, beats: Int) {
+  for _ in 0..beats {
+    @session.advance(50ms)
+    _ = @frame()
+  }
+}
+
 // Presses keys that start time, and returns the screen once it has stopped.
 pub fn Game.fly(edit self, keys: Str) -> Text {
   var screen = @press(keys)

@@ -25,6 +25,7 @@ pub table Refusal | message: Str {
   in_the_way      | "Another burn is at that minute."
   too_strong      | "No tug could make that burn."
   nothing_to_undo | "There's nothing to undo."
+  cant_rewind     | "Only the simulator can rewind."
 }
 
 data Version { plan: Plan, cursor: Int }

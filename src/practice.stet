@@ -66,6 +66,20 @@ pub fn Career.replan_run(edit self, plan: Plan) {
   current.flight.replan(plan)
 }
 
+pub fn Career.rewind_run(edit self) {
+  // The plan and the whole path stay as they were, so flying on takes the same way again.
+  claim old @run is some(was)
+    and @run is some(current)
+    and identical(current, Run { ..was, flight: current.flight, is_new_best: false })
+    and identical(current.flight.plan, was.flight.plan)
+    and identical(current.flight.path, was.flight.path)
+    and current.flight.now <= was.flight.now
+
+  edit current = @run else panic("only a run can be rewound")
+  current.flight.rewind()
+  current.is_new_best = false
+}
+
 pub fn Career.drop_run(edit self) {
   claim @run is none
 

@@ -56,8 +56,8 @@ pub const sexton_books = Books {
 }
 
 // That career, when it has just signed for Sexton 6.
-pub fn sexton_career() -> Career {
-  var career = Career.new(sexton_books)
+pub fn sexton_career(books: Books = sexton_books) -> Career {
+  var career = Career.new(books)
   offer = career.board().offers.first_where(each => each.kind == Kind.pell_slingshot)
     else panic("it isn't offered")
   career.sign(offer.contract)

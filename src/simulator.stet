@@ -5,7 +5,7 @@ import ./cockpit { Cockpit }
 import ./flight { Flight }
 import ./logbook { Entry, Run }
 import ./show { caution, danger, good }
-import ./widgets { is_typed, key_row }
+import ./widgets { is_backspace, is_typed, key_row }
 
 pub type Simulator { cockpit: Cockpit, is_asking_to_leave: Bool = false }
 
@@ -26,6 +26,11 @@ pub fn Simulator.run(edit self, edit career: Career) -> Bool {
 
   claim career.run is not none
 
+  if is_backspace() {
+    career.rewind_run()
+    @cockpit.follow_back(run_of(career).flight)
+  }
+
   run = run_of(career)
   if run.flight.is_over() {
     draw_result(run, career.logbook[run.entry].value)
@@ -41,7 +46,7 @@ fn Simulator.run_cockpit(edit self, edit career: Career) {
   @cockpit.draw(flight, title(flight))
   @cockpit.draw_advice(flight)
   @cockpit.draw_planning_keys()
-  key_row([("g", "leave the simulator")])
+  key_row([("Backspace", "rewind to the last burn"), ("g", "leave the simulator")])
   if is_typed("g") {
     @cockpit.pause()
     @is_asking_to_leave = true
@@ -112,5 +117,5 @@ fn draw_result(run: Run, entry: Entry) {
     ui.text(verdict(run), style: if run.is_new_best { good } else { show.hint })
   })
 
-  key_row([("Enter", "to the logbook"), ("?", "help"), ("q", "quit")])
+  key_row([("Backspace", "rewind"), ("Enter", "to the logbook"), ("?", "help"), ("q", "quit")])
 }

@@ -1,6 +1,12 @@
+import ./career { Books }
 import ./craft { Burn }
+import ./flight { Plan }
 import ./games { Game, dialog_on, game }
-import ./samples { crashing_plan, sample_route, settled_career }
+import ./samples {
+  crashing_plan, sample_route, settled_career, sexton_books, sexton_direct, sexton_slingshot,
+}
+
+const backspace = "\x7f"
 
 // The rows of a run's result between its top bar and its keys, with single spaces.
 fn result_on(screen: Str) -> List<Text> {
@@ -88,4 +94,126 @@ test "a run waits while the help is read" {
   expect playing.press("lf ").contains("▶")
   reading = playing.press("?")
   expect reading.starts_with(" SIMULATOR") and reading.contains("paused")
+}
+
+test "a rewind stops time, and puts the cursor on the tug" {
+  var playing = game(settled_career(sample_route(), 0))
+  _ = playing.press("lf>>> ")
+  playing.beat(4)
+  expect playing.press(each("", "]]")).contains("now 9h36")
+  screen = playing.press(each(backspace, "\x08"))
+  playing.beat(4)
+  expect screen.contains("paused (2 days/s)   now 8h19") and screen.contains("CURSOR 8h19")
+  expect playing.press("") == screen and playing.flight().plan == sample_route()
+}
+
+test "an edit from before a rewind can still be undone" {
+  var playing = game(settled_career(sample_route(), 0))
+  _ = playing.press("lf>>> ")
+  playing.beat(4)
+  expect playing.press("\tx" + backspace + "u").contains("now 8h19")
+  expect playing.flight().plan == sample_route()
+}
+
+test "a yes to a crash doesn't outlast a rewind, and a question can't be rewound behind" {
+  var playing = game(settled_career(crashing_plan(), 0))
+  _ = playing.press("lf y")
+  playing.beat(25)
+  asking = playing.press(backspace + " ")
+  expect asking.contains("now 1h00") and asking.contains("Fly it anyway?")
+  playing.beat(5)
+  expect playing.press(backspace) == asking
+}
+
+// The keys that add this much, in steps of 10, 1 and 0.1 m/s or of 60, 10 and 1 minutes.
+fn steps(amount: Int, coarse: Int, more: Str, less: Str) -> Text {
+  (key, size) = (if amount < 0 { less } else { more }, amount.abs())
+  "3{key.repeat(size / coarse)}2{key.repeat(size % coarse / 10)}1{key.repeat(size % 10)}"
+}
+
+// Types these burns in, from a cursor at 0h00 on a path that has none.
+fn Game.type_plan(edit self, plan: Plan) {
+  var cursor = 0
+  for minute, burn in plan {
+    _ = @press(
+      steps(minute - cursor, 60, "\x1b[C", "\x1b[D")
+        + steps(burn.forward, 100, "w", "s")
+        + steps(burn.outward, 100, "d", "a")
+    )
+    cursor = minute
+  }
+}
+
+const sexton_row = "1 Sexton 6 delivered 5,437 cr 1,447 kg 1,222 kg"
+
+// Delivers Sexton 6 for real, without its flyby, and then buys the Comet.
+fn after_sexton() -> Game {
+  var career = samples.sexton_career(Books { ..sexton_books, cash: 30_000 })
+  career.replan(sexton_direct())
+  career.fly(1000)
+  var playing = game(career)
+  expect playing.press(backspace).contains("Only the simulator can rewind.")
+  expect playing.app.career == career
+  expect playing.fly(">>> ").contains("Delivered in 1d 9h10")
+  expect playing.press("\re").contains("Engine: Comet")
+  _ = playing.press("l")
+  expect playing.selection() == "{sexton_row} none"
+  playing
+}
+
+test "a run has the tug that was signed with, rewinds burn by burn, and ends as it did" {
+  var playing = after_sexton()
+  expect playing.press("f").contains(" 1,620 kg") and playing.flight().job.tug.engine == :lancet
+  ended = playing.fly(">>> ")
+  flown = playing.flight()
+  expect result_on(ended) == [
+    "Delivered at 1d 9h10, with 173 kg of fuel to spare.",
+    "This run burned 1,447 kg",
+    "The Yard's route burns 1,222 kg",
+    "Your best none",
+    "No new best: it missed the flyby.",
+  ]
+  for (time, fuel, is_towing) in [
+    ("1d 9h09", "632 kg", true),
+    ("18h34", "975 kg", true),
+    ("15h26", "1,233 kg", false),
+    ("0h51", "1,620 kg", false),
+    ("0h00", "1,620 kg", false),
+  ] {
+    screen = playing.press(backspace)
+    expect screen.contains("now {time} ") and screen.lines()[1].ends_with(" {fuel}")
+    expect playing.flight().state().in_tow[0] == is_towing
+  }
+
+  start = playing.press("")
+  expect playing.press(backspace) == start
+  expect playing.fly(" ") == ended and playing.flight() == flown
+}
+
+test "a plan that's typed in sets a best, which a rewind and an edit can only lower" {
+  set_time_limit(120s)
+  var playing = after_sexton(), plan = sexton_slingshot()
+  _ = playing.fly("f>>> ")
+  _ = playing.press(backspace.repeat(5) + "\tx".repeat(4) + backspace)
+  plan[3097].forward = -2859
+  playing.type_plan(plan)
+  expect playing.flight().plan == plan
+  expect result_on(playing.fly(" "))[3..] == ["Your best 1,230 kg", "That's a new best!"]
+  expect result_on(playing.fly(backspace + "3w "))[3..]
+    == ["Your best 1,213 kg", "That's a new best!"]
+  expect result_on(playing.fly(backspace + "2sssss "))[1..] == [
+    "This run burned 1,222 kg",
+    "The Yard's route burns 1,222 kg",
+    "Your best 1,213 kg",
+    "No new best: that takes less fuel.",
+  ]
+
+  var again = playing.restarted()
+  _ = again.press("\r")
+  expect again.selection() == "{sexton_row} 1,213 kg"
+  _ = again.press("f")
+  expect again.flight().plan == sexton_direct()
+  board = again.press("gy\x1b")
+  expect board.contains("day 2") and board.contains("cash 19,437 cr   owed 60,000 cr")
+  expect again.app.career.books.deliveries == 7
 }

@@ -6,6 +6,11 @@ import ./show { faint, heading }
 // Whether any of these keys was pressed.
 pub fn is_typed(keys: Str) -> Bool { keys.chars.any(key => ui.is_pressed(:char(key))) }
 
+// Some terminals send Ctrl-H for this key.
+pub fn is_backspace() -> Bool {
+  ui.is_pressed(:backspace) or ui.is_pressed(:char('h'), mods: :ctrl)
+}
+
 // The screen's top row.
 pub fn bar(title: Str, status: Str) {
   ui.canvas(height: :fixed(1), (edit frame) => {
