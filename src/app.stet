@@ -6,6 +6,7 @@ import ./career { Career, Mission, rescue_fee }
 import ./cockpit { Cockpit }
 import ./debrief
 import ./help
+import ./logbook { newest }
 import ./office { Office }
 import ./replay { Replay }
 import ./show { caution }
@@ -114,7 +115,15 @@ pub fn App.run(edit self) {
       @run_debrief()
       false
     }
-    :replay(playing) => playing.run()
+    :replay(playing) => {
+      exit = playing.run()
+      if exit is some(:take_over(minute)) {
+        @career.settle()
+        @career.take_over(newest, minute)
+      }
+
+      exit is not none
+    }
   }
 
   if is_done { @screen = screen_for(@career) }
@@ -180,8 +189,10 @@ fn App.run_debrief(edit self) {
   mission = mission_of(@career)
   debrief.draw(mission, @career.books)
   if is_typed("r") { @screen = :replay(Replay.new(mission.contract)) }
-  if ui.is_pressed(:enter) {
+  is_flown_again = is_typed("f")
+  if is_flown_again or ui.is_pressed(:enter) {
     @career.settle()
+    if is_flown_again { @career.start_run(newest) }
     @screen = screen_for(@career)
   }
 }

@@ -39,7 +39,13 @@ pub fn Archive.run(edit self, edit career: Career) -> Bool {
 
   match edit @view {
     :entries => return @run_entries(edit career)
-    :replay(playing) => if playing.run() { @view = :entries }
+    :replay(playing) => match playing.run() else return false {
+      :back => @view = :entries
+      :take_over(minute) => {
+        career.take_over(@selected, minute)
+        self = Archive.new(career)
+      }
+    }
     :simulator(flying) => if flying.run(edit career) {
       career.drop_run()
       @view = :entries

@@ -4,6 +4,9 @@ import ./games { Game, game }
 import ./job { Derelict }
 import ./logbook { Record }
 import ./samples { crashing_plan, sample_career, sample_route, settled_career }
+import ./save
+
+const mid_job: [u8] = embed "golden/mid_job.json"
 
 const up = "\x1b[A"
 const down = "\x1b[B"
@@ -74,6 +77,16 @@ test "the board's selection outlasts a run in the simulator" {
   board = playing.press(down)
   expect playing.press("lf").contains("SIMULATOR")
   expect playing.press("gy" + escape) == board and playing.selection().contains("Below the Yard")
+}
+
+test "l and f do nothing in the cockpit of an old save's job, which is then the only entry" {
+  var playing = game(save.decode(mid_job))
+  before = playing.press("")
+  expect before.contains("now 3d 14h57")
+  expect playing.press("l") == before and playing.press("f") == before
+  expect playing.fly(">>> ").contains("Delivered in")
+  expect playing.press("\rl").contains("1 of 1")
+  expect playing.selection().starts_with("4 Kestrel 17 delivered")
 }
 
 test "the logbook can't be opened during a job, on its debrief or from its route" {

@@ -5,7 +5,7 @@ import json { Json }
 import ./board { Board }
 import ./contract { Contract, Credits }
 import ./flight { Flight, Plan }
-import ./logbook { Entry, Logbook, Run, max_entries }
+import ./logbook { Entry, Logbook, Run, max_entries, newest }
 import ./sky { Time, minutes_per_day }
 import ./tug { Tug }
 
@@ -281,7 +281,7 @@ pub fn Career.settle(edit self) {
   total = ended.statement(@books).total()
   @books.add(total)
   @logbook.truncate(max_entries - 1)
-  @logbook.insert(0, Frozen.of(Entry.new(ended.contract, ended.flight, total)))
+  @logbook.insert(newest, Frozen.of(Entry.new(ended.contract, ended.flight, total)))
 
   // If no time went by, the same board would be posted again.
   @books.clock += max(ended.flight.now, 1)

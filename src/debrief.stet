@@ -53,5 +53,10 @@ pub fn draw(mission: Mission, books: Books) {
     ui.text(comparison(mission), style: show.hint)
   })
 
-  widgets.key_row([("r", "watch the route"), ("Enter", "back to the Yard"), ("q", "quit")])
+  widgets.key_row([
+    ("r", "watch the route"),
+    ("f", "fly it again"),
+    ("Enter", "back to the Yard"),
+    ("q", "quit"),
+  ])
 }

@@ -6,6 +6,9 @@ import ./tug { Mass }
 
 pub const max_entries = 50
 
+// Where a job is in the logbook, when it has just been settled.
+pub const newest = 0
+
 pub table Ending | title: Str {
   delivered      | "delivered"
   crashed        | "crashed"
@@ -57,9 +60,9 @@ pub fn Entry.new(contract: Contract, flight: Flight, total: Int) -> Entry {
   Entry { contract, plan: flight.plan, record, best: score(flight) }
 }
 
-// A flight in the simulator, of the job at this place in the logbook. `is_new_best` says that it
-// has just ended, and has set one.
-pub data Run { entry: Size, flight: Flight, is_new_best: Bool = false }
+// A flight in the simulator, of the job at this place in the logbook. `is_taken_over` says that
+// it began as the Yard's route, and `is_new_best` that it has just ended, and has set one.
+pub data Run { entry: Size, flight: Flight, is_taken_over: Bool = false, is_new_best: Bool = false }
 
 pub spec fn Run.belongs_to(self, entries: [Frozen<Entry>]) -> Bool {
   @entry < entries.size and identical(@flight.job, entries[@entry].contract.job)
@@ -67,6 +70,7 @@ pub spec fn Run.belongs_to(self, entries: [Frozen<Entry>]) -> Bool {
 
 // The best that this run sets, if it sets one.
 pub fn Run.improvement_on(self, best: Mass?) -> Mass? {
+  if @is_taken_over { return none }
   fuel = try score(@flight)
   if best is some(least) and least <= fuel { none } else { fuel }
 }

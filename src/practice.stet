@@ -8,9 +8,25 @@ pub fn Career.start_run(edit self, entry: Size) {
     and started.entry == entry
     and identical(started.flight.plan, @logbook[entry].plan)
     and started.flight.now == 0
+    and not started.is_taken_over
 
   logged = @logbook[entry]
   @run = Run { entry, flight: Flight.new(logged.contract.job, logged.plan) }
+}
+
+// Starts a run partway along the Yard's route.
+pub fn Career.take_over(edit self, entry: Size, minute: Size) {
+  require @mission is none, entry < @logbook.size
+
+  claim @run is some(started)
+    and started.entry == entry
+    and started.is_taken_over
+    and identical(started.flight.plan, @logbook[entry].contract.route)
+    and started.flight.now == min(minute, started.flight.end())
+
+  var route = @logbook[entry].contract.demonstration()
+  route.fly(minute)
+  @run = Run { entry, flight: route, is_taken_over: true }
 }
 
 pub fn Career.fly_run(edit self, minutes: Size) {
@@ -26,7 +42,8 @@ pub fn Career.fly_run(edit self, minutes: Size) {
   claim if @run is some(current) {
     best = (old @logbook)[current.entry].best
     current.is_new_best
-      == (logbook.score(current.flight) is some(fuel)
+      == (not current.is_taken_over
+        and logbook.score(current.flight) is some(fuel)
         and not (best is some(least) and least <= fuel))
   }
 

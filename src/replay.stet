@@ -19,25 +19,22 @@ fn Replay.of(flight: Flight) -> Replay {
 
 pub fn Replay.pause(edit self) { @cockpit.pause() }
 
-// Draws the replay and handles its keys. Returns true when the player has seen enough.
-pub fn Replay.run(edit self) -> Bool {
+pub type Exit = back | take_over(minute: Size)
+
+// Draws the replay and handles its keys. Returns how the player leaves it, when they do.
+pub fn Replay.run(edit self) -> Exit? {
   @cockpit.draw(@flight, "The Yard's route")
   verb = if @flight.is_over() { "Delivered" } else { "This route delivers" }
   spare = show.kg(@flight.outcome().fuel)
   ui.label("{verb} at {show.duration(@flight.end())}, with {spare} to spare.", style: good)
-  key_row([
-    ("Space", "pause"),
-    ("< >", "speed"),
-    ("← → [ ]", "cursor"),
-    ("↑ ↓", "zoom"),
-    ("r", "again"),
-    ("Enter", "back"),
-  ])
+  key_row([("Space", "pause"), ("< >", "speed"), ("← → [ ]", "cursor"), ("↑ ↓", "zoom")])
+  key_row([("r", "again"), ("f", "take over the controls in the simulator"), ("Enter", "back")])
   if @cockpit.watch(@flight) is some(:fly(minutes)) {
     @flight.fly(minutes)
     @cockpit.follow(@flight)
   }
 
   if is_typed("r") { self = Replay.of(Flight.new(@flight.job, @flight.plan)) }
-  ui.is_pressed(:enter) or ui.is_pressed(:escape)
+  if is_typed("f") { return :take_over(@flight.now) }
+  if ui.is_pressed(:enter) or ui.is_pressed(:escape) { :back } else { none }
 }

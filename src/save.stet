@@ -11,7 +11,7 @@ import ./tug { Mass }
 data SavedMission { job: Job, route: Plan, pay: Pay, plan: Plan, now: Size, is_given_up: Bool }
 data SavedEntry { job: Job, route: Plan, pay: Pay, plan: Plan, record: Record, best: Mass? }
 type SavedLogbook = List<SavedEntry> where it.size <= max_entries
-data SavedRun { entry: Size, plan: Plan, now: Size, is_new_best: Bool }
+data SavedRun { entry: Size, plan: Plan, now: Size, is_taken_over: Bool, is_new_best: Bool }
 data Saved { books: Books, mission: SavedMission?, logbook: SavedLogbook = [], run: SavedRun? }
 
 Saved is Json {
@@ -48,6 +48,7 @@ spec fn SavedRun.describes(self, run: Run) -> Bool {
   @entry == run.entry
     and identical(@plan, run.flight.plan)
     and @now == run.flight.now
+    and @is_taken_over == run.is_taken_over
     and @is_new_best == run.is_new_best
 }
 
@@ -146,6 +147,7 @@ fn Saved.of(career: Career) -> Saved {
     entry: current.entry,
     plan: current.flight.plan,
     now: current.flight.now,
+    is_taken_over: current.is_taken_over,
     is_new_best: current.is_new_best,
   })
 
@@ -181,7 +183,7 @@ fn SavedRun.run(self, entries: Logbook) -> Run {
   var again = Flight.new(logged.contract.job, @plan)
   again.fly(@now)
   if again.now != @now { fail ImpossibleMission {} }
-  Run { entry: @entry, flight: again, is_new_best: @is_new_best }
+  Run { entry: @entry, flight: again, is_taken_over: @is_taken_over, is_new_best: @is_new_best }
 }
 
 fn Saved.career(self) -> Career {

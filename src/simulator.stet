@@ -90,6 +90,8 @@ fn headline(flight: Flight) -> Text {
 fn verdict(run: Run) -> Str {
   if run.is_new_best {
     "That's a new best!"
+  } else if run.is_taken_over {
+    "No new best: a run that took over the Yard's route never counts."
   } else if run.flight.state().status != :delivered {
     "No new best: only a delivery counts."
   } else if run.flight.flyby() == :missed {

@@ -217,3 +217,68 @@ test "a plan that's typed in sets a best, which a rewind and an edit can only lo
   expect board.contains("day 2") and board.contains("cash 19,437 cr   owed 60,000 cr")
   expect again.app.career.books.deliveries == 7
 }
+
+// Runs time toward a crash, saying yes whenever it's asked about.
+fn Game.crash(edit self) -> Text {
+  var screen = @press("")
+  while not screen.contains("The tug hit") {
+    expect @press(" ").contains("Fly it anyway?")
+    screen = @fly("y")
+  }
+
+  screen
+}
+
+test "f on the debrief settles the job, and flies it again" {
+  var playing = game(Career.new(Books { seed: 1 }))
+  _ = playing.press("\ry3" + "s".repeat(40))
+  debrief = playing.crash()
+  expect debrief.contains("The tug hit Ondra at 1h51") and debrief.contains("f fly it again")
+  var by_enter = copy playing
+  _ = by_enter.press("\r")
+
+  opened = playing.press("f")
+  expect opened.starts_with(" SIMULATOR") and opened.contains("now 0h00")
+  expect opened.contains("fwd -400.0") and playing.crash().contains("The tug hit Ondra at 1h51")
+  expect playing.press(backspace) == opened and opened.lines()[1].ends_with(" 1,020 kg")
+  expect playing.press(" ").contains("Fly it anyway?")
+
+  expect playing.press("ngy").contains("1 of 1") and playing.app.career == by_enter.app.career
+  expect playing.selection() == "1 Osprey 3 crashed -3,180 cr 670 kg 763 kg none"
+  expect playing.press("\x1b").contains("cash 0 cr   owed 62,180 cr")
+}
+
+test "taking over the debrief's route settles the job, and never counts, even after a restart" {
+  var playing = game(Career.new(Books { seed: 1 }))
+  expect playing.press("\rygyr").contains("f take over")
+  playing.beat(20)
+  opened = playing.press(each("f", " f", " ]f"))
+  expect opened.starts_with(" SIMULATOR") and opened.contains("paused (1 h/s)   now 1h00")
+  expect playing.flight().plan == playing.app.career.logbook[0].contract.route
+  expect playing.flight().burns_ahead().size == 4 and opened.contains("9h02 burn")
+
+  var again = playing.restarted()
+  expect again.press("") == opened and again.press(backspace + "wx").contains("now 0h00")
+  expect result_on(again.fly(">>> ")) == [
+    "Delivered at 1d 6h12, with 257 kg of fuel to spare.",
+    "This run burned 763 kg",
+    "The Yard's route burns 763 kg",
+    "Your best none",
+    "No new best: a run that took over the Yard's route never counts.",
+  ]
+  _ = again.press("\r")
+  expect again.selection() == "1 Osprey 3 given up -500 cr 0 kg 763 kg none"
+  expect again.app.career.books == Books { seed: 1, clock: 1, cash: 500 }
+}
+
+test "an older entry's route can be taken over at its very end, and the next run counts again" {
+  var playing = game(settled_career(sample_route(), 0))
+  _ = playing.press("\rygy\rl\x1b[B")
+  before = playing.app.career
+  _ = playing.fly("r>>>")
+  expect playing.press("f").contains("never counts")
+  expect playing.press(backspace).contains("now 17h38")
+    and playing.fly(" ").contains("never counts")
+  expect playing.press("\r").contains("2 of 2") and playing.app.career == before
+  expect playing.fly("f>>> ").contains("That's a new best!")
+}
