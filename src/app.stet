@@ -153,7 +153,11 @@ fn App.open_help(edit self) {
     :office(_) | :debrief => {}
   }
 
-  @dialog = :help(if @screen is :office(_) { :lessons } else { :keys })
+  @dialog = :help(match @screen {
+    :office(_) => :lessons
+    :archive(visit, _) if visit.is_at_the_entries() => :logbook
+    else => :keys
+  })
 }
 
 // Returns true when it's time for another screen.

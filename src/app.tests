@@ -258,12 +258,15 @@ test "after a failure the route can be watched, which earns nothing" {
   expect playing.press("\r").contains("You gave up") and playing.app.career == before
 }
 
-test "both pages of help fit the screen, and stop time" {
+test "every page of help fit the screen, and stop time" {
   var playing = game_with_plan(sample_route())
   keys = playing.press(" ?")
   expect keys.contains("look at the cursor, or a body") and keys.contains("the target at that time")
   lessons = playing.press("?")
   expect lessons.contains("CATCHING") and lessons.contains("time only runs when you say")
+  logged = playing.press("?")
+  expect logged.contains("THE LOGBOOK") and logged.contains("route never counts.")
+  expect playing.press("?") == keys and keys.contains("Backspace  rewind, in the simulator")
   expect playing.press("\r").contains("paused")
 }
 

@@ -23,6 +23,8 @@ pub fn Archive.new(career: Career) -> Archive {
   Archive { selected: run.entry, view: :simulator(Simulator.new(career)) }
 }
 
+pub fn Archive.is_at_the_entries(self) -> Bool { @view is :entries }
+
 pub fn Archive.pause(edit self) {
   match edit @view {
     :entries => {}

@@ -72,6 +72,12 @@ test "a route that's watched from the logbook waits while the help is read" {
   expect not playing.press("?").contains("▶")
 }
 
+test "the logbook's help opens on its own page, and the simulator's on the keys" {
+  (keys, page) = each(("l?", "THE LOGBOOK"), ("lf?", "Keys in flight"))
+  var playing = game(settled_career(Map(), 0))
+  expect playing.press(keys).contains(page)
+}
+
 test "the board's selection outlasts a run in the simulator" {
   var playing = game(settled_career(Map(), 0))
   board = playing.press(down)

@@ -1,7 +1,7 @@
 // The pages that ? shows. Each fits on a screen of 80 by 24.
 import extra/term_ui as ui
 
-pub type Page = keys | lessons
+pub type Page = keys | lessons | logbook
 
 const keys = """
   PLAN                                LOOK
@@ -15,7 +15,7 @@ const keys = """
   , .    slide it earlier or later    < >      slower or faster
   1 2 3  small, medium or big steps   g        give up, and see a route
   m      match the target's speed     q        save and quit
-  o      make the orbit a circle
+  o      make the orbit a circle      Backspace  rewind, in the simulator
   x u    remove the burn, or undo
 
   The map shows the sky as it will be at the cursor's time.
@@ -42,17 +42,36 @@ const lessons = """
   for the way home. Planning is free, and time only runs when you say.
   """
 
+const logbook = """
+  THE LOGBOOK has the last 50 jobs that you've settled.
+  l          open it, from the board
+  ↑ ↓        choose an entry
+  r          watch the Yard's route
+  Esc        go back to the board
+
+  THE SIMULATOR flies one again, just as you signed it, and costs nothing.
+  f          on an entry or the debrief, start with your own plan
+  f          while watching a route, take over its controls
+  Backspace  rewind to the last burn that has fired
+  g          drop the run, and go to the logbook
+
+  YOUR BEST is the least fuel that you've burned in delivering a job, for
+  real or in the simulator. If it has a flyby, you have to make that too.
+  A run that took over the Yard's route never counts.
+  """
+
 // Returns the page to show next, or none to close it.
 pub fn run(page: Page) -> Page? {
   (title, text, other) = match page {
     :keys => ("Keys in flight", keys, Page.lessons)
-    :lessons => ("How to fly", lessons, Page.keys)
+    :lessons => ("How to fly", lessons, Page.logbook)
+    :logbook => ("Logbook and simulator", logbook, Page.keys)
   }
 
   var next: Page? = page
   ui.dialog("help", title, width: :fixed(80), gap: 1, () => {
     ui.text(text)
-    if ui.is_pressed(:char('?'), help: "other page") { next = other }
+    if ui.is_pressed(:char('?'), help: "next page") { next = other }
     if ui.is_pressed(:enter, help: "close") or ui.is_pressed(:escape) { next = none }
     ui.key_help()
   })
