@@ -1,3 +1,4 @@
+import sim
 import ./career { Books }
 import ./contract { Contract }
 import ./games { Game, game }
@@ -121,4 +122,70 @@ test "the newest 50 jobs are kept, and the list scrolls to the last" {
   expect playing.fly(">>> ").contains("due in 1h00")
   expect playing.fly(" ").contains("The deadline passed")
   expect playing.press("\r").contains("50 of 50")
+}
+
+test "after any key in the logbook or the simulator, no time runs behind a dialog, and q quits" {
+  var playing = game(settled_career(crashing_plan(), 0))
+
+  // The entries, a route, a run that's paused, one that's running, and a result.
+  keys = each("l", "lr", "lf", "lf y", "lr>>>")
+  _ = if keys == "lr>>>" { playing.fly(keys) + playing.press("f") } else { playing.press(keys) }
+  playing.session.send_event(each(playing.session.active_events()))
+  screen = playing.press("")
+  before = playing.app.career
+  if screen.contains("╯") {
+    playing.session.advance(1s)
+    expect not screen.contains("▶") and playing.press("") == screen
+  }
+
+  _ = playing.press("q")
+  expect playing.session.has_quit() and playing.app.career == before
+}
+
+// `fly` runs time at the top speed, so that some runs get to their end.
+type Input = key(u8) | beats(u8) | fly | rewind | resize(columns: u8, rows: u8)
+
+test "whatever is pressed from the logbook on, only a best changes, and only by a delivery" (
+  inputs: List<Input>,
+) {
+  var career = settled_career(sim.one_of([sample_route(), crashing_plan()]), 0)
+  career.sign(career.board().offers[0].contract)
+  career.settle()
+  var playing = game(career)
+  _ = playing.press("l" + down + sim.one_of(["", "r", "f", "rf"]))
+  for input in inputs.first_items(20) {
+    before = playing.app.career
+    match input {
+      :key(choice) => {
+        events = playing.session.active_events().filter(event => not event is :key(:char('q'), _))
+        playing.session.send_event(events[choice % events.size])
+      }
+      :beats(count) => playing.beat(count % 6)
+      :fly => {
+        _ = playing.press(">>> ")
+        playing.beat(8)
+      }
+      :rewind => _ = playing.press("\x7f")
+      :resize(width, rows) => playing.session.resize((width % 100, rows % 30))
+    }
+
+    _ = playing.press("")
+    after = playing.app.career
+    expect after.books == career.books and after.mission is none and after.logbook.size == 2
+    for index, entry in after.logbook {
+      was = before.logbook[index].value
+      expect entry.value == Entry { ..was, best: entry.best }
+      if entry.best != was.best {
+        run = after.run else panic("only a run sets a best")
+        expect run.entry == index and not run.is_taken_over
+        expect run.flight.state().status == :delivered and entry.best == run.flight.burned()
+        expect was.best.map(least => run.flight.burned() < least) != false
+      }
+    }
+
+    // The board's own keys do change the books.
+    if playing.session.focused_name() == "offers" { break }
+  }
+
+  expect save.decode(save.encode(playing.app.career)) == playing.app.career
 }

@@ -60,6 +60,25 @@ test "a flight carries on where it was left, however the program ends" with scen
   })
 }
 
+test "a run and its logbook carry on where they were left, after q or a power cut" with scenarios {
+  on_a_machine(() => {
+    game = start_game()
+    press(game, "\rywww.gyf ", "now 1h01")
+    press(game, "w", "fwd 10.0")
+    before = screen(game)
+    if each(false, true) {
+      expect quit(game) == 0
+    } else {
+      wait(2s)
+      power_loss()
+    }
+
+    again = start_game("SIMULATOR")
+    expect screen(again) == before
+    press(again, "gy", "given up")
+  })
+}
+
 test "a second game on the same career is refused" with scenarios {
   on_a_machine(() => {
     first = start_game()
@@ -115,6 +134,7 @@ test "q saves and quits from the help and the other questions, and answers none"
     ("p?", "CATCHING", "owed 59,000 cr"),
     ("\ryw?", "Keys in flight", "fwd 10.0"),
     ("\rywg", "Give up this job?", "fwd 10.0"),
+    ("\rygyfwg", "Leave the simulator?", "fwd 10.0"),
     ("p\r", "Sign for this job?", "owed 59,000 cr"),
   )
   on_a_machine(() => {

@@ -154,6 +154,44 @@ def watch_the_longest_job_on_a_large_screen():
     game.quit()
 
 
+def fly_with_a_full_logbook():
+    """Fills the logbook with copies of the longest job, which the last test has just given up."""
+    game = Game("veteran")
+    game.wait_for("You gave up")
+    game.press_until("f", "SIMULATOR")
+    game.press_until("gy", "Logbook")
+    game.quit()
+    with open("veteran/career.json") as file:
+        career = json.load(file)
+    [entry] = career["logbook"]
+    career["logbook"] = [{**entry, "plan": entry["route"]}] * 50
+    with open("veteran/career.json", "w") as file:
+        json.dump(career, file)
+
+    started = time.monotonic()
+    game = Game("veteran", rows=24)
+    game.wait_for("Two around Tarn")
+    took = time.monotonic() - started
+    print(f"with a full logbook, the hardest board took {took:.2f} s")
+    assert took < 3, took
+
+    game.press_until("l" + DOWN * 49, "50 of 50")
+    game.press_until("f", "This plan delivers")
+    game.press_until(">>> ", "That's a new best!")
+    game.press_until("\x7f", "This plan delivers")
+    game.quit()
+    with open("veteran/career.json") as file:
+        saved = json.load(file)
+    assert saved["books"] == career["books"] and saved["logbook"][:49] == career["logbook"][:49]
+    assert saved["logbook"][49]["best"] == entry["record"]["route_fuel"], saved["logbook"][49]
+
+    game = Game("veteran", rows=24)
+    game.wait_for("SIMULATOR")
+    game.press_until("gy", "50 of 50")
+    game.quit()
+
+
 do_a_first_job()
 close_the_window()
 watch_the_longest_job_on_a_large_screen()
+fly_with_a_full_logbook()
