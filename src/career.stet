@@ -157,6 +157,13 @@ pub type Career {
   // Nothing else writes in the logbook.
   claim every method except [settle, fly_run] { identical(@logbook, old @logbook) }
 
+  // Whatever is tried in the simulator, no entry is lost, and no best is lost or made worse.
+  claim every method except [settle] {
+    @logbook.size == old @logbook.size and every index, was in old @logbook {
+      if was.best is some(least) { @logbook[index].best is some(best) and best <= least }
+    }
+  }
+
 pub fn Career.new(books: Books, logbook: Logbook = [], run: Run? = none) -> Career {
   proved require if run is some(current) { current.belongs_to(logbook) }
 

@@ -181,6 +181,16 @@ fn SavedRun.run(self, entries: Logbook) -> Run {
 
   logged = entries.get(@entry) else fail ImpossibleMission {}
   var again = Flight.new(logged.contract.job, @plan)
+  prove every original: Run {
+    if @describes(original) and original.belongs_to(entries) {
+      original.flight.end() == again.end()
+    }
+  } by {
+    if @describes(original) and original.belongs_to(entries) {
+      flight.the_job_and_the_plan_decide_the_path(original.flight, again)
+    }
+  }
+
   again.fly(@now)
   if again.now != @now { fail ImpossibleMission {} }
   Run { entry: @entry, flight: again, is_taken_over: @is_taken_over, is_new_best: @is_new_best }
