@@ -108,7 +108,6 @@ proof fn nothing_in_reach_is_far(place: Vector, other: Vector, band: Band) {
   claim if band.has(other) and (place - other).length() <= reach {
     not is_far_from(place, band)
   } by {
-    prove 0.0 <= other.length() <= 2e6
     triangle.near_places_are_about_as_high(place, other)
   }
 }
