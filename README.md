@@ -23,20 +23,36 @@ Press `?` for all the keys and a page of lessons. The line under the map says wh
 
 If it goes wrong, `g` and `y` give up, and `r` then shows a route that works.
 
+## The logbook and the simulator
+
+Each job that you settle goes in the logbook, which keeps the newest 50. The simulator flies any of them again, just as you signed it, and costs nothing.
+
+| Where | Keys |
+|-|-|
+| The board | `l` opens the logbook. |
+| The logbook | `↑` and `↓` choose an entry, `f` flies it again with the plan that you ended with, `r` watches its route, and `Esc` goes back. |
+| The debrief | `f` settles the job, and flies it again. |
+| A route | `f` takes over the controls at that minute, with the Yard's plan. From the debrief, that settles the job first. |
+| The simulator | `Backspace` rewinds to the last burn that has fired, even once the run has ended. `g` and `y` leave a run, and `Enter` leaves its result. |
+
+Your best for a job is the least fuel that you've burned in delivering it, for real or in the simulator. If the job has a flyby, you have to make that too. A run that took over the Yard's route never counts.
+
 ## What's proved
 
 The proofs are about calls that return. Overflow and the like aren't ruled out, but are checked as the game runs.
 
-- **The forecast is the flight.** The path follows from the job and your burns, minute by minute to the job's end, and from nothing else. Running time by any amount only moves the tug along it, and a new plan leaves the past as it was. That holds for the career that the screens fly, and a job that's over is flown no further. That a new plan keeps the burns that have fired is checked at each edit. Turning keys into plans, and drawing the path, are only tested.
+- **The forecast is the flight.** The path follows from the job and your burns, minute by minute to the job's end, and from nothing else. Running time by any amount only moves the tug along it, and a new plan leaves the past as it was. That holds for the career that the screens fly, in the simulator too, and a job that's over is flown no further. A rewind only moves the tug back along that same path, to the last burn that has fired or else to the start. That a new plan keeps the burns that have fired is checked at each edit. Turning keys into plans, and drawing the path, are only tested.
 - **You fly toward a crash only after saying yes to it.** A crash is always the last of the events ahead. The tug flies only the minutes that the time control gives out, and that gives none toward a crash without a yes for that very path. A yes comes only from pressing `y` while the question is open, and lasts only until time stops. If the plan ends in a crash or at the deadline, and that's more than an hour off, time stops at least an hour before it. Spotting the impact, marking it and drawing the question are only tested.
 - **Every contract can be done.** Its route is flown by the player's own rules before it can exist, so this is checked each time. The route delivers by the deadline with your tug, earns any flyby, and never runs short on a budget that fits your tank. A job with a flyby is offered only if a second route, checked alike, delivers on the same terms and never enters that moon's sphere. That routes are found at all, how much room the terms leave, that the board shows them and that the replay shows the first route are only tested.
 - **You sign only by pressing `y`,** and for the job that the question was drawn for. What the question says, and that it's about the selected job, are only tested.
 - **A catch needs position and speed, and nothing more.** A derelict is picked up in just the minutes when the tug, uncrashed, is within 100 km and 10 m/s of it, and is never dropped. A job is delivered just when the same holds at the Yard with every derelict in tow. Working out where things are and how fast they move is only tested, and so is one fact that "nothing more" rests on: that a thing on an orbit stays between its nearest and farthest distances from each body.
 - **A burn is paid for by all that it moves:** the hull, the tank, the fuel and every derelict in tow. Fuel never goes up in flight, any burn takes some while there's some to take, and more mass never makes a burn cheaper. A burn that the fuel can't cover is cut to the share that it does. The change of velocity that a burn makes, and how near its cost is to the rocket equation, are only tested.
 - **Money adds up.** Every line of the statement is for what has happened, never for what was only planned: the fee and any bonus on delivery, the fuel burned, the rescue or repairs, and the interest. Only a finished job is settled. That books just those amounts, and moves the calendar by the minutes flown, or by one if there were none, so the job can't be signed or paid again. Otherwise what you're worth changes only by a day's interest or a part's price. Setting the fees, and showing the amounts, are only tested.
-- **The bonus is as foretold.** Unless the tug has crashed, a flyby counts just when it has been in the moon's sphere at some minute so far. If the forecast has it as made or planned, flying that plan to delivery pays the bonus, and if it has it as missed, that pays none. Putting the forecast into words on the screen is only tested.
-- **Any career reads back exactly as it was saved,** down to the last bit of its path. Nothing is saved until the game has taken a lock that it shares with no other, and has read a file or found it missing. A career that it has read is the one that it starts with. That the lock is the folder's and is kept to the end, that it saves to the file that it read, when it saves, and that the file survives, are only tested.
+- **The bonus is as foretold.** Unless the tug has crashed, a flyby counts just when it has been in the moon's sphere at some minute so far. If the forecast has it as made or planned, flying that plan to delivery in a real job pays the bonus, and if it has it as missed, that pays none. Putting the forecast into words on the screen is only tested.
+- **The logbook and the simulator cost nothing.** No key or beat of time on their screens changes your cash, debt, calendar, deliveries or tug, and neither is open during a real job. A run is of the very job that was signed, and starts with the plan that it ended with or with the Yard's. That you go back to the same board, and that each key starts the right kind of run, on the right entry and at the right minute, are only tested.
+- **A settled job is logged once, as it was booked.** Settling adds one entry, with that job's ending, total, fuel and plan, and drops only what was the fiftieth. After that only its best changes, and never for the worse. A run changes it just when it has delivered, with any flyby, on less fuel, and didn't take over the Yard's route. The fuel that the Yard's route burns, and showing an entry or a run's result, are only tested.
+- **Any career reads back exactly as it was saved,** with its logbook and any run, down to the last bit of its path. Nothing is saved until the game has taken a lock that it shares with no other, and has read a file or found it missing. A career that it has read is the one that it starts with. That the lock is the folder's and is kept to the end, that it saves to the file that it read, when it saves, and that the file survives, are only tested.
 
 ## What's only tested
 
-Gravity is compared with Kepler's exact orbits and the textbook's transfers, and spotting an impact with a model that takes far smaller steps. The screens are tested with chosen and random keys, and the map's dots are compared with the path. Saving is tested on a simulated machine, with signals, and with kills, power cuts and a failing disk in the middle of a save, and a save that succeeds has to be on the disk whatever failed before it. Two careers that earlier versions saved in mid-job have to fly as they did then. `test/career.py` plays a job on the built program, going only by its screen, and closes the window on another game.
+Gravity is compared with Kepler's exact orbits and the textbook's transfers, and spotting an impact with a model that takes far smaller steps. The screens are tested with chosen and random keys, and the map's dots are compared with the path. Saving is tested on a simulated machine, with signals, and with kills, power cuts and a failing disk in the middle of a save, and a save that succeeds has to be on the disk whatever failed before it. Two careers that earlier versions saved in mid-job have to fly as they did then. `test/career.py` plays a job on the built program, going only by its screen, closes the window on another game, and opens a full logbook of long jobs within three seconds, to fly its last entry.
