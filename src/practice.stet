@@ -90,7 +90,13 @@ pub fn Career.rewind_run(edit self) {
     and identical(current, Run { ..was, flight: current.flight, is_new_best: false })
     and identical(current.flight.plan, was.flight.plan)
     and identical(current.flight.path, was.flight.path)
-    and current.flight.now <= was.flight.now
+
+  // The tug goes back to the last burn that had fired, or to the start if none had.
+  claim if old @run is some(was) and @run is some(current) {
+    (plan, now) = (was.flight.plan, current.flight.now)
+    (now == 0 or (now < was.flight.now and plan.has(now)))
+      and every minute in now + 1..was.flight.now { not plan.has(minute) }
+  }
 
   edit current = @run else panic("only a run can be rewound")
   current.flight.rewind()
