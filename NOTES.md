@@ -1,11 +1,11 @@
 # Notes
 
 ## Open questions about the spec
-None.
+- Should `j` skip the stop an hour before a crash or the deadline? The ticket has it go to the cursor with no pause at burns and catches, and doesn't mention that stop. It's kept, since a slip would otherwise lose a real job for good. So a jump into that last hour takes a second `j`.
 
 ## Rules that must always hold
 1. The tug flies exactly the path that I was shown, however fast time runs, and changing my plan never changes the past. If I rewind in the simulator and fly the same plan again, the tug takes exactly the same path.
-2. Any crash ahead is marked, and time doesn't run toward it until I've said yes.
+2. Any crash ahead is marked, and time doesn't run or jump toward it until I've said yes.
 3. Every contract that I'm offered can be done with my tug, on its fuel and by its deadline, towing included, both with its flyby and without it. The route that I'm shown after a failure does it, and earns any bonus.
 4. A derelict is caught only when I match its position and speed, and a job is done only when all of its derelicts are home.
 5. No burn is free, fuel never comes from nowhere, and towing never makes a burn cheaper.
@@ -15,6 +15,8 @@ None.
 9. My career is never lost: it comes back as I left it, even in mid-flight or in the simulator, and a save that can't be read is left alone.
 10. Nothing that I do in the logbook or the simulator changes my cash, debt, calendar, deliveries, tug or board. Neither can be reached while a real job is under way.
 11. Every job that's settled is logged exactly once, with what was really booked. After that only its best changes, and only to the lower fuel of a delivery that I flew.
+12. After a jump, the tug, its fuel, its tow and what I'm paid are exactly what flying to that minute would have made them.
+13. A jump never goes past the cursor.
 
 ## Other rules
 - Time goes in whole minutes. A burn takes no time, and there's at most one in a minute.
@@ -25,7 +27,10 @@ None.
 - The forecast runs to the end of the job, but the map draws only 1.2 laps past the cursor or the last burn, unless the rest ends in a crash.
 - The closest approach is sought from the last burn at or before the cursor, as far as those 1.2 laps. If the tug starts out of reach and drawing away, the next pass is marked, even if it's further off.
 - Any edit or move of the cursor stops time, and so does the help, in a replay too. Unless the plan delivers, time also stops after the last burn, and then at each event and at the cursor. Such a plan always stops an hour before its end too, even with burns to come.
-- Undo goes back only as far as when time last ran, or the program or the simulator's run started. A rewind isn't undone, and doesn't stop earlier edits from being undone.
+- `j` asks about a crash just as Space does, even if the cursor is short of it. `y` then makes the jump, and `n` or Esc leaves the tug and the cursor where they were.
+- A jump stops short of the cursor only for the stop an hour before a crash or the deadline. It says so, and leaves the cursor where it was.
+- While time runs, `j` only says to move the cursor ahead, and time runs on.
+- Undo goes back only as far as when time last ran or jumped, or the program or the simulator's run started. A rewind isn't undone, and doesn't stop earlier edits from being undone.
 - The board has the five hardest kinds of job that the player has the deliveries and the tug for, leaving out any that no route was found for that day. It changes when the calendar does, and a new part only changes its budgets and what's in reach.
 - A slingshot job needs two routes: one that earns the bonus, and one that never enters that moon's sphere. If either isn't found, it's left off that day's board.
 - After a purchase, the same job stays selected if it's still on the board. Otherwise the first is.
