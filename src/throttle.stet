@@ -21,6 +21,8 @@ pub type Mode = paused | asking(until: Int) | running(until: Int)
 pub type Throttle {
   pub readonly warp: Warp = :steady,
   pub readonly mode: Mode = :paused,
+  // Time was last started for a jump, whose minutes all go by in one beat.
+  pub readonly is_jump: Bool = false,
   // The player has been asked about a crash, and has said yes, since time last stopped.
   pub readonly accepts_crash: Bool = false,
   // The path that the player was asked about. A yes holds for no other.
@@ -35,8 +37,9 @@ pub type Throttle {
     identical(@shown, old @shown) and (old @mode is :asking(_) or @mode is not :asking(_))
   }
 
-  // Only `start` says how far time may run.
+  // Only `start` says how far time may run, and whether it jumps there.
   claim every method except [start] { @stop() is none or @stop() == (old self).stop() }
+  claim every method except [start] { @is_jump == old @is_jump }
 
 spec fn Throttle.stop(self) -> Int? {
   if @mode is :asking(until) | :running(until) { until } else { none }
@@ -61,7 +64,10 @@ pub fn Throttle.pause(edit self) {
 }
 
 // Starts time, or asks first if there's a crash anywhere ahead.
-pub fn Throttle.start(edit self, flight: Flight, cursor: Int) {
+pub fn Throttle.start(edit self, flight: Flight, cursor: Int, is_jump: Bool = false) {
+  require not is_jump or cursor > flight.now
+
+  claim @is_jump == is_jump and @warp == old @warp
   claim not @accepts_crash
   claim @is_running() == (flight.outcome().status != :crashed)
   claim if flight.outcome().status == :crashed {
@@ -76,9 +82,15 @@ pub fn Throttle.start(edit self, flight: Flight, cursor: Int) {
     @stop() is some(until) and until <= flight.end() - 60
   }
 
-  until = next_stop(flight, cursor)
+  // That's all that can stop a jump short of the cursor, and nothing takes it further.
+  claim if is_jump {
+    is_cut_short = flight.outcome().status != :delivered and flight.now < flight.end() - 60 < cursor
+    @stop() == if is_cut_short { flight.end() - 60 } else { cursor }
+  }
+
+  until = with_last_call(flight, if is_jump { cursor } else { next_stop(flight, cursor) })
   @mode = if flight.outcome().status == :crashed { :asking(until) } else { :running(until) }
-  (@accepts_crash, @shown) = (false, flight.path)
+  (@is_jump, @accepts_crash, @shown) = (is_jump, false, flight.path)
 }
 
 pub fn Throttle.say_yes(edit self) {
@@ -97,29 +109,40 @@ pub fn Throttle.beat(edit self, flight: Flight) -> Size {
   claim if flight.outcome().status == :crashed and old @shown != flight.path { result == 0 }
   claim if not (old self).is_running() { result == 0 }
 
-  // Otherwise time does run, at the chosen speed.
+  // Otherwise time does run, at the chosen speed or in one jump.
   claim if old @mode is :running(until)
       and (flight.outcome().status != :crashed
         or (old @accepts_crash and old @shown == flight.path)) {
-    result == max(0, min(until - flight.now, @warp.minutes))
+    left = until - flight.now
+    result == max(0, if @is_jump { left } else { min(left, @warp.minutes) })
   }
+
+  // A jump leaves time stopped, and the chosen speed as it was.
+  claim if @is_jump { not @is_running() }
+  claim @warp == old @warp
 
   :running(until) = @mode else return 0
   is_allowed = flight.outcome().status != :crashed or (@accepts_crash and @shown == flight.path)
-  minutes = if is_allowed { (until - flight.now).clamp(0, @warp.minutes) } else { 0 }
+  left = if is_allowed { max(until - flight.now, 0) } else { 0 }
+  minutes = if @is_jump { left } else { min(left, @warp.minutes) }
   if minutes == 0 or flight.now + minutes == until { @pause() }
   minutes
 }
 
 // A finished plan is flown to its end. Otherwise time stops wherever the player is likely to want
-// to plan some more, once the burns have run out, and at the last call even if they haven't.
+// to plan some more, once the burns have run out.
 fn next_stop(flight: Flight, cursor: Int) -> Int {
   if flight.outcome().status == :delivered { return flight.end() }
   planned_to = flight.burns_ahead().last() else flight.now
   stops = forecast.marks(flight)
       .map(mark => if mark.event is :burn(_) { mark.minute + 1 } else { mark.minute })
     + [cursor]
-  next = stops.filter(minute => minute > planned_to).min() else flight.end()
+  stops.filter(minute => minute > planned_to).min() else flight.end()
+}
+
+// Brings a stop forward to the last call, if the flight has one on the way there.
+fn with_last_call(flight: Flight, stop: Int) -> Int {
   last_chance = flight.end() - last_call
-  if flight.now < last_chance { min(next, last_chance) } else { next }
+  is_ahead = flight.outcome().status != :delivered and flight.now < last_chance
+  if is_ahead { min(stop, last_chance) } else { stop }
 }

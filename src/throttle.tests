@@ -77,3 +77,38 @@ test "time stops an hour before a crash, though a burn that won't avert it is st
   throttle.say_yes()
   expect throttle.run(edit flight) == 98
 }
+
+test "a jump reaches the cursor in one beat at any speed, past any burns and catches" {
+  var plan = sample_route()
+  if each(false, true) { plan.retain((minute, _) => minute < 100) }
+  (flight, warp, cursor) = (Flight.new(sample_job(), plan), each(Warp.all), each(1, 60, 61, 1059))
+  var throttle = at_warp(warp)
+  throttle.start(flight, cursor, is_jump: true)
+  expect throttle.beat(flight) == cursor and throttle.mode == :paused and throttle.warp == warp
+
+  throttle.start(flight, 0)
+  expect throttle.beat(flight) <= warp.minutes and not throttle.is_jump
+}
+
+test "a jump toward a crash waits for a yes, even if it ends short of the crash" {
+  flight = Flight.new(sample_job(), crashing_plan())
+  var throttle = Throttle.new()
+  throttle.start(flight, 30, is_jump: true)
+  expect throttle.mode is :asking(_) and throttle.beat(flight) == 0
+  throttle.say_yes()
+  expect throttle.beat(flight) == 30 and not throttle.accepts_crash
+}
+
+test "a jump into the last hour before a crash or the deadline stops at its start" {
+  (plan, cursor, stops) = each(
+    (Map<Int, Burn>(), 2941, [2940, 2941]),
+    (Map(), 3000, [2940, 3000]),
+    (crashing_plan(), 158, [98, 158]),
+  )
+  var flight = Flight.new(sample_job(), plan), throttle = Throttle.new()
+  for stop in stops {
+    throttle.start(flight, cursor, is_jump: true)
+    throttle.say_yes()
+    expect throttle.run(edit flight) == stop
+  }
+}
