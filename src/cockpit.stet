@@ -14,7 +14,7 @@ pub type Cockpit {
   pub readonly planner: Planner,
   pub readonly throttle: Throttle = Throttle.new(),
   camera: Camera = Camera.new(),
-  // Why the last key did nothing.
+  // Why the last key did nothing, or less than it was asked to.
   refusal: Refusal? = none,
 }
 
@@ -27,7 +27,16 @@ pub fn Cockpit.new(flight: Flight) -> Cockpit {
 // What the cockpit wants done to the flight. After a `fly`, call `follow`.
 pub type Request = fly(Size) | replan(Plan)
 
-pub fn Cockpit.follow(edit self, flight: Flight) { @planner.follow(flight) }
+// Puts the cursor on the tug, unless a jump has stopped short of it.
+pub fn Cockpit.follow(edit self, flight: Flight) {
+  cursor = @planner.cursor
+  @planner.follow(flight)
+  if @throttle.is_jump and flight.now < cursor {
+    @planner.move_to(flight, cursor)
+    @refusal = :last_call
+  }
+}
+
 pub fn Cockpit.pause(edit self) { @throttle.pause() }
 
 // Call this once the flight has been rewound. The edits that could be undone still can be, since
@@ -43,6 +52,15 @@ pub fn Cockpit.refuse_to_rewind(edit self) { @refusal = :cant_rewind }
 
 pub fn Cockpit.toggle_time(edit self, flight: Flight) {
   if @throttle.is_running() { @throttle.pause() } else { @throttle.start(flight, @planner.cursor) }
+}
+
+// While time runs, the cursor counts as on the tug, even before the first beat has put it there.
+fn Cockpit.jump_to_cursor(edit self, flight: Flight) {
+  if @throttle.is_running() or @planner.cursor <= flight.now {
+    @refusal = :nowhere_to_jump
+  } else {
+    @throttle.start(flight, @planner.cursor, is_jump: true)
+  }
 }
 
 // Draws everything but the rows of keys.
@@ -74,10 +92,14 @@ fn Cockpit.top_bar(self, flight: Flight, title: Str) {
 }
 
 pub fn Cockpit.draw_advice(self, flight: Flight) {
+  @draw_refusal_or(instruments.advice(flight, @planner.cursor, @planner.target(flight)))
+}
+
+pub fn Cockpit.draw_refusal_or(self, usual: Run) {
   run = if @refusal is some(refusal) {
     Run { text: refusal.message, style: caution }
   } else {
-    instruments.advice(flight, @planner.cursor, @planner.target(flight))
+    usual
   }
 
   ui.label(run.text, style: run.style)
@@ -92,10 +114,11 @@ pub fn Cockpit.watch(edit self, flight: Flight) -> Request? {
 
   @look(flight)
   if is_typed(" ") { @toggle_time(flight) }
+  if is_typed("j") { @jump_to_cursor(flight) }
   if is_typed(">") { @throttle.shift(1) }
   if is_typed("<") { @throttle.shift(-1) }
   if @throttle.mode is :asking(_) { @ask_about_crash(flight) }
-  if @throttle.is_running() and ui.every("time", @throttle.warp.beat) {
+  if @throttle.is_running() and (@throttle.is_jump or ui.every("time", @throttle.warp.beat)) {
     return :fly(@throttle.beat(flight))
   }
 

@@ -26,6 +26,8 @@ pub table Refusal | message: Str {
   too_strong      | "No tug could make that burn."
   nothing_to_undo | "There's nothing to undo."
   cant_rewind     | "Only the simulator can rewind."
+  nowhere_to_jump | "Move the cursor ahead first, and j jumps to it."
+  last_call       | "Stopped an hour before the end, for a last chance. Press j again to go on."
 }
 
 data Version { plan: Plan, cursor: Int }

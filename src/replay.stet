@@ -1,6 +1,7 @@
 // Shows the route that a contract was certified with. It's a flight of its own, and can't be
 // edited.
 import extra/term_ui as ui
+import extra/tui { Run }
 import ./cockpit { Cockpit }
 import ./contract { Contract }
 import ./flight { Flight }
@@ -26,7 +27,8 @@ pub fn Replay.run(edit self) -> Exit? {
   @cockpit.draw(@flight, "The Yard's route")
   verb = if @flight.is_over() { "Delivered" } else { "This route delivers" }
   spare = show.kg(@flight.outcome().fuel)
-  ui.label("{verb} at {show.duration(@flight.end())}, with {spare} to spare.", style: good)
+  summary = "{verb} at {show.duration(@flight.end())}, with {spare} to spare."
+  @cockpit.draw_refusal_or(Run { text: summary, style: good })
   key_row([("Space", "pause"), ("< >", "speed"), ("← → [ ]", "cursor"), ("↑ ↓", "zoom")])
   key_row([("r", "again"), ("f", "take over the controls in the simulator"), ("Enter", "back")])
   if @cockpit.watch(@flight) is some(:fly(minutes)) {
