@@ -21,6 +21,8 @@ Press `?` for all the keys and a page of lessons. The line under the map says wh
 5. `]` moves past the catch. Plan the way home alike, with `s` in place of `w`.
 6. `Space` flies the plan, and `>` speeds up time. You can stop and replan at any moment.
 
+To fly only part of a plan, put the cursor where you want to stop, and press `j`. The tug jumps straight to that minute, and time stays stopped. A burn at that very minute is still ahead of you. It works in the simulator and on a route that you're watching too. Like `Space`, it asks first if the plan ends in a crash, and stops an hour before a crash or the deadline. Press `j` again to go on.
+
 If it goes wrong, `g` and `y` give up, and `r` then shows a route that works.
 
 ## The logbook and the simulator

@@ -204,7 +204,8 @@ pub fn Cockpit.draw_planning_keys(self) {
     ("1 2 3", "step: {@planner.step.title}"),
   ])
   key_row([
-    ("← → [ ]", "cursor"),
+    ("← → []", "cursor"),
+    ("j", "jump"),
     ("c", "closest"),
     ("↑ ↓", "zoom"),
     ("Space", "fly"),

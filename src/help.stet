@@ -12,11 +12,11 @@ const keys = """
   b      place an empty burn
   w s    burn forward or backward     FLY
   d a    burn outward or inward       Space    run or stop time
-  , .    slide it earlier or later    < >      slower or faster
-  1 2 3  small, medium or big steps   g        give up, and see a route
-  m      match the target's speed     q        save and quit
-  o      make the orbit a circle      Backspace  rewind, in the simulator
-  x u    remove the burn, or undo
+  , .    slide it earlier or later    j        jump straight to the cursor
+  1 2 3  small, medium or big steps   < >      slower or faster
+  m      match the target's speed     g        give up, and see a route
+  o      make the orbit a circle      q        save and quit
+  x u    remove the burn, or undo     Backspace  rewind, in the simulator
 
   The map shows the sky as it will be at the cursor's time.
   ▲ the tug now    △ the cursor    ◆ a burn    X a crash    ⌂ the Yard

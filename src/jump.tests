@@ -202,3 +202,14 @@ test "a jump to a crash or the deadline stops an hour before it, says so, and go
   )
   expect playing.press(keys).contains(ending)
 }
+
+test "j is in the help and the rows of keys, which still fit" {
+  (keys, row) = each(
+    ("\ry", "← → [] cursor  j jump  c closest  ↑ ↓ zoom  Space fly  < > speed  ? help  q quit"),
+    ("lf", "← → [] cursor  j jump  c closest  ↑ ↓ zoom  Space fly  < > speed  ? help  q quit"),
+    ("lr", "Space pause  < > speed  ← → [] cursor  j jump  ↑ ↓ zoom"),
+  )
+  var playing = game(settled_career(Map(), 0))
+  expect playing.press(keys).lines().any(line => line.trim() == row)
+  expect playing.press("?").contains("j        jump straight to the cursor")
+}

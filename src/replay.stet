@@ -29,7 +29,13 @@ pub fn Replay.run(edit self) -> Exit? {
   spare = show.kg(@flight.outcome().fuel)
   summary = "{verb} at {show.duration(@flight.end())}, with {spare} to spare."
   @cockpit.draw_refusal_or(Run { text: summary, style: good })
-  key_row([("Space", "pause"), ("< >", "speed"), ("← → [ ]", "cursor"), ("↑ ↓", "zoom")])
+  key_row([
+    ("Space", "pause"),
+    ("< >", "speed"),
+    ("← → []", "cursor"),
+    ("j", "jump"),
+    ("↑ ↓", "zoom"),
+  ])
   key_row([("r", "again"), ("f", "take over the controls in the simulator"), ("Enter", "back")])
   if @cockpit.watch(@flight) is some(:fly(minutes)) {
     @flight.fly(minutes)
