@@ -304,7 +304,16 @@ test "after any key on any screen, q quits and leaves the career as it is" {
   expect playing.session.has_quit() and playing.app.career == before
 }
 
-type Input = key(choice: u8, times: u8) | beats(u8) | resize(columns: u8, rows: u8)
+// `jump` moves the cursor on before it presses j, so that some jumps get somewhere.
+type Input =
+  | key(choice: u8, times: u8)
+  | jump(marks: u8)
+  | beats(u8)
+  | resize(columns: u8, rows: u8)
+
+fn cursor_of(app: App) -> Int? {
+  if app.screen is :flying(cockpit) { cockpit.planner.cursor } else { none }
+}
 
 test "whatever is pressed, the past stands, no crash comes unasked, and the career reads back" (
   inputs: List<Input>,
@@ -313,7 +322,8 @@ test "whatever is pressed, the past stands, no crash comes unasked, and the care
   var accepted: Plan? = none  // the plan that was on the screen at the last yes
   _ = playing.press("")
   for input in inputs.first_items(25) {
-    before = playing.app.career.mission
+    if input is :jump(marks) { _ = playing.press("]".repeat(marks % 12)) }
+    (before, cursor) = (playing.app.career.mission, cursor_of(playing.app))
     match input {
       :key(choice, times) => {
         events = playing.session.active_events().filter(event => not event is :key(:char('q'), _))
@@ -321,6 +331,7 @@ test "whatever is pressed, the past stands, no crash comes unasked, and the care
         if event is :key(:char('y'), _) { accepted = before?.flight.plan }
         for _ in 0..=times % 3 { playing.session.send_event(event) }
       }
+      :jump(_) => _ = playing.press("j")
       :beats(count) => for _ in 0..count % 6 {
         playing.session.advance(200ms)
         _ = playing.press("")
@@ -333,12 +344,13 @@ test "whatever is pressed, the past stands, no crash comes unasked, and the care
         and playing.app.career.mission is some(later)
         and earlier.flight.job == later.flight.job {
       expect later.flight.at(earlier.flight.now) == earlier.flight.state()
-      if input is :beats(_) {
-        expect later.flight.state() == earlier.flight.at(later.flight.now)
-        if earlier.flight.outcome().status == :crashed and accepted != earlier.flight.plan {
-          expect later.flight.now == earlier.flight.now
-        }
+      expect later.flight.state() == earlier.flight.at(later.flight.now)
+      if earlier.flight.outcome().status == :crashed and accepted != earlier.flight.plan {
+        expect later.flight.now == earlier.flight.now
       }
+
+      // Only running time takes the tug past the cursor.
+      if input is not :beats(_) and cursor is some(minute) { expect later.flight.now <= minute }
     }
   }
 

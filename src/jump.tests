@@ -1,4 +1,5 @@
 // The j key, on every screen of the whole game.
+import sim
 import ./career { Books, Career }
 import ./craft { Burn }
 import ./flight { Flight, Plan }
@@ -212,4 +213,19 @@ test "j is in the help and the rows of keys, which still fit" {
   var playing = game(settled_career(Map(), 0))
   expect playing.press(keys).lines().any(line => line.trim() == row)
   expect playing.press("?").contains("j        jump straight to the cursor")
+}
+
+test "a jump leaves the whole career as running time to that minute does" (beats: u8) {
+  var plan = sample_route()
+
+  // This burn may miss the catch, empty the tank or lead to a crash.
+  plan[200] = Burn { forward: sim.one_of([0, 300, -4000, 9000]) }
+  var flown = job_or_run(plan), jumped = copy flown
+  _ = flown.press(sim.one_of([">", ">>", ">>>"]) + " y")
+  flown.beat(1 + beats % 10)
+  minute = flown.flight().now
+
+  burns = plan.keys().filter(at => at <= minute)
+  _ = jumped.press("\t".repeat(burns.size) + ahead(minute - (burns.max() else 0)) + "jy")
+  expect jumped.app.career == flown.app.career
 }

@@ -151,6 +151,13 @@ def watch_the_longest_job_on_a_large_screen():
     game.press("w" * 39)
     print(f"a nudge took {(time.monotonic() - started) / 39 * 1000:.1f} ms")
     game.press_until("gyr>>>", "Delivered at")
+
+    game.press("r 3" + RIGHT * 300)  # That's more hours than the route has.
+    started = time.monotonic()
+    game.press_until("j", "Delivered at")
+    took = time.monotonic() - started
+    print(f"a jump over the whole route took {took * 1000:.1f} ms")
+    assert took < 3, took  # The top speed takes longer than this.
     game.quit()
 
 
