@@ -45,6 +45,7 @@ The proofs are about calls that return. Overflow and the like aren't ruled out, 
 
 - **The forecast is the flight.** The path follows from the job and your burns, minute by minute to the job's end, and from nothing else. Running time by any amount only moves the tug along it, and a new plan leaves the past as it was. That holds for the career that the screens fly, in the simulator too, and a job that's over is flown no further. A rewind only moves the tug back along that same path, to the last burn that has fired or else to the start. That a new plan keeps the burns that have fired is checked at each edit. Turning keys into plans, and drawing the path, are only tested.
 - **You fly toward a crash only after saying yes to it.** A crash is always the last of the events ahead. The tug flies only the minutes that the time control gives out, and that gives none toward a crash without a yes for that very path. A yes comes only from pressing `y` while the question is open, and lasts only until time stops. If the plan ends in a crash or at the deadline, and that's more than an hour off, time stops at least an hour before it. Spotting the impact, marking it and drawing the question are only tested.
+- **A jump never goes past the cursor, and is the same as flying there.** Its minutes come from that same time control, all at once, so both points above hold for it in a real job and in the simulator. It ends at the minute that it was started for, unless the stop an hour before a crash or the deadline comes first, and leaves time stopped at the speed that you chose. That `j` starts a jump for the cursor's very minute, what it does to undo and the step size, and jumping along a route that you're watching, are only tested.
 - **Every contract can be done.** Its route is flown by the player's own rules before it can exist, so this is checked each time. The route delivers by the deadline with your tug, earns any flyby, and never runs short on a budget that fits your tank. A job with a flyby is offered only if a second route, checked alike, delivers on the same terms and never enters that moon's sphere. That routes are found at all, how much room the terms leave, that the board shows them and that the replay shows the first route are only tested.
 - **You sign only by pressing `y`,** and for the job that the question was drawn for. What the question says, and that it's about the selected job, are only tested.
 - **A catch needs position and speed, and nothing more.** A derelict is picked up in just the minutes when the tug, uncrashed, is within 100 km and 10 m/s of it, and is never dropped. A job is delivered just when the same holds at the Yard with every derelict in tow. Working out where things are and how fast they move is only tested, and so is one fact that "nothing more" rests on: that a thing on an orbit stays between its nearest and farthest distances from each body.
@@ -57,4 +58,4 @@ The proofs are about calls that return. Overflow and the like aren't ruled out, 
 
 ## What's only tested
 
-Gravity is compared with Kepler's exact orbits and the textbook's transfers, and spotting an impact with a model that takes far smaller steps. The screens are tested with chosen and random keys, and the map's dots are compared with the path. Saving is tested on a simulated machine, with signals, and with kills, power cuts and a failing disk in the middle of a save, and a save that succeeds has to be on the disk whatever failed before it. Two careers that earlier versions saved in mid-job have to fly as they did then. `test/career.py` plays a job on the built program, going only by its screen, closes the window on another game, and opens a full logbook of long jobs within three seconds, to fly its last entry.
+Gravity is compared with Kepler's exact orbits and the textbook's transfers, and spotting an impact with a model that takes far smaller steps. The screens are tested with chosen and random keys, a jump is compared with running time to the same minute, and the map's dots are compared with the path. Saving is tested on a simulated machine, with signals, and with kills, power cuts and a failing disk in the middle of a save, and a save that succeeds has to be on the disk whatever failed before it. Two careers that earlier versions saved in mid-job have to fly as they did then. `test/career.py` plays a job on the built program, going only by its screen, closes the window on another game, and opens a full logbook of long jobs within three seconds, to fly its last entry.

@@ -17,6 +17,8 @@ pub type Cockpit {
   // Why the last key did nothing, or less than it was asked to.
   refusal: Refusal? = none,
 }
+  // A jump that's waiting for a yes can't be left beyond the cursor.
+  claim if @throttle.is_jump and @throttle.stop() is some(until) { until <= @planner.cursor }
 
 pub fn Cockpit.new(flight: Flight) -> Cockpit {
   var fresh = Planner.new()
@@ -29,6 +31,8 @@ pub type Request = fly(Size) | replan(Plan)
 
 // Puts the cursor on the tug, unless a jump has stopped short of it.
 pub fn Cockpit.follow(edit self, flight: Flight) {
+  proved require not @throttle.is_jump or @throttle.mode == :paused
+
   cursor = @planner.cursor
   @planner.follow(flight)
   if @throttle.is_jump and flight.now < cursor {
@@ -107,6 +111,11 @@ pub fn Cockpit.draw_refusal_or(self, usual: Run) {
 
 // Handles the keys that look around and run time.
 pub fn Cockpit.watch(edit self, flight: Flight) -> Request? {
+  // A jump never goes past the cursor, and leaves time stopped.
+  claim if @throttle.is_jump and result is some(:fly(minutes)) {
+    (minutes == 0 or flight.now + minutes <= @planner.cursor) and @throttle.mode == :paused
+  }
+
   ui.intercept_keys(_ => {
     @refusal = none
     false
@@ -177,7 +186,7 @@ const edit_keys: List<(Char, Edit)> = [
 pub fn Cockpit.plan(edit self, flight: Flight) -> Request? {
   claim if result is some(request) { request is :replan(_) and @throttle.mode == :paused }
 
-  plan = @edited_plan(flight) catch refusal {
+  plan = edited_plan(edit @planner, flight) catch refusal {
     @refusal = refusal
     return none
   }
@@ -186,12 +195,12 @@ pub fn Cockpit.plan(edit self, flight: Flight) -> Request? {
   :replan(try plan)
 }
 
-fn Cockpit.edited_plan(edit self, flight: Flight) -> Plan? {
+fn edited_plan(edit planner: Planner, flight: Flight) -> Plan? {
   for (key, change) in edit_keys {
-    if ui.is_pressed(:char(key)) { return @planner.apply(flight, change) }
+    if ui.is_pressed(:char(key)) { return planner.apply(flight, change) }
   }
 
-  if is_typed("u") { @planner.undo() } else { none }
+  if is_typed("u") { planner.undo() } else { none }
 }
 
 pub fn Cockpit.draw_planning_keys(self) {

@@ -41,7 +41,7 @@ pub type Throttle {
   claim every method except [start] { @stop() is none or @stop() == (old self).stop() }
   claim every method except [start] { @is_jump == old @is_jump }
 
-spec fn Throttle.stop(self) -> Int? {
+pub spec fn Throttle.stop(self) -> Int? {
   if @mode is :asking(until) | :running(until) { until } else { none }
 }
 
