@@ -41,20 +41,21 @@ Your best for a job is the least fuel that you've burned in delivering it, for r
 
 ## What's proved
 
-The proofs are about calls that return. Overflow and the like aren't ruled out, but are checked as the game runs.
+The proofs don't rule out the game stopping on an error, such as an overflow, which is checked for as it runs. Except where a rule says otherwise, what each key does and what the screens show are only tested.
 
-- **The forecast is the flight.** The path follows from the job and your burns, minute by minute to the job's end, and from nothing else. Running time by any amount only moves the tug along it, and a new plan leaves the past as it was. That holds for the career that the screens fly, in the simulator too, and a job that's over is flown no further. A rewind only moves the tug back along that same path, to the last burn that has fired or else to the start. That a new plan keeps the burns that have fired is checked at each edit. Turning keys into plans, and drawing the path, are only tested.
-- **You fly toward a crash only after saying yes to it.** A crash is always the last of the events ahead. The tug flies only the minutes that the time control gives out, and that gives none toward a crash without a yes for that very path. A yes comes only from pressing `y` while the question is open, and lasts only until time stops. If the plan ends in a crash or at the deadline, and that's more than an hour off, time stops at least an hour before it. Spotting the impact, marking it and drawing the question are only tested.
-- **A jump never goes past the cursor, and is the same as flying there.** Its minutes come from that same time control, all at once, so both points above hold for it in a real job and in the simulator. It ends at the minute that it was started for, unless the stop an hour before a crash or the deadline comes first, and leaves time stopped at the speed that you chose. That `j` starts a jump for the cursor's very minute, what it does to undo and the step size, and jumping along a route that you're watching, are only tested.
-- **Every contract can be done.** Its route is flown by the player's own rules before it can exist, so this is checked each time. The route delivers by the deadline with your tug, earns any flyby, and never runs short on a budget that fits your tank. A job with a flyby is offered only if a second route, checked alike, delivers on the same terms and never enters that moon's sphere. That routes are found at all, how much room the terms leave, that the board shows them and that the replay shows the first route are only tested.
-- **You sign only by pressing `y`,** and for the job that the question was drawn for. What the question says, and that it's about the selected job, are only tested.
-- **A catch needs position and speed, and nothing more.** A derelict is picked up in just the minutes when the tug, uncrashed, is within 100 km and 10 m/s of it, and is never dropped. A job is delivered just when the same holds at the Yard with every derelict in tow. Working out where things are and how fast they move is only tested, and so is one fact that "nothing more" rests on: that a thing on an orbit stays between its nearest and farthest distances from each body.
-- **A burn is paid for by all that it moves:** the hull, the tank, the fuel and every derelict in tow. Fuel never goes up in flight, any burn takes some while there's some to take, and more mass never makes a burn cheaper. A burn that the fuel can't cover is cut to the share that it does. The change of velocity that a burn makes, and how near its cost is to the rocket equation, are only tested.
-- **Money adds up.** Every line of the statement is for what has happened, never for what was only planned: the fee and any bonus on delivery, the fuel burned, the rescue or repairs, and the interest. Only a finished job is settled. That books just those amounts, and moves the calendar by the minutes flown, or by one if there were none, so the job can't be signed or paid again. Otherwise what you're worth changes only by a day's interest or a part's price. Setting the fees, and showing the amounts, are only tested.
-- **The bonus is as foretold.** Unless the tug has crashed, a flyby counts just when it has been in the moon's sphere at some minute so far. If the forecast has it as made or planned, flying that plan to delivery in a real job pays the bonus, and if it has it as missed, that pays none. Putting the forecast into words on the screen is only tested.
-- **The logbook and the simulator cost nothing.** No key or beat of time on their screens changes your cash, debt, calendar, deliveries or tug, and neither is open during a real job. A run is of the very job that was signed, and starts with the plan that it ended with or with the Yard's. That you go back to the same board, and that each key starts the right kind of run, on the right entry and at the right minute, are only tested.
-- **A settled job is logged once, as it was booked.** Settling adds one entry, with that job's ending, total, fuel and plan, and drops only what was the fiftieth. After that only its best changes, and never for the worse. A run changes it just when it has delivered, with any flyby, on less fuel, and didn't take over the Yard's route. The fuel that the Yard's route burns, and showing an entry or a run's result, are only tested.
-- **Any career reads back exactly as it was saved,** with its logbook and any run, down to the last bit of its path. Nothing is saved until the game has taken a lock that it shares with no other, and has read a file or found it missing. A career that it has read is the one that it starts with. That the lock is the folder's and is kept to the end, that it saves to the file that it read, when it saves, and that the file survives, are only tested.
+- **The forecast is the flight.** The path depends only on the job and your burns. Running time at any speed only moves the tug along it, and a new plan leaves the past as it was. In the simulator, a rewind only moves the tug back along that path, to the last burn that has fired or else to the start. That an edit keeps the burns that have fired is checked at each edit.
+- **You fly toward a crash only after saying yes to it.** The forecast runs to the job's end, and any crash is its last event. Only `y` at the question says yes, and that holds only for that path, and only until time stops. If the plan ends in a crash or at the deadline, and that's more than an hour off, time stops at least an hour before it. Spotting the impact is only tested.
+- **A jump never goes past the cursor, and is the same as flying there.** In a real job and in the simulator, the two rules above hold for a jump too. It leaves time stopped, and your chosen speed as it was. Only the stop an hour before a crash or the deadline can cut it short. That `j` aims at the cursor's very minute, and jumping along a route that you're watching, are only tested.
+- **Every contract can be done.** Each one is checked before it's offered, by flying a route under the same rules as you. That route delivers by the deadline with your tug, earns any flyby, and never runs short on a budget that fits your tank. Finding routes, and how much room the terms leave, are only tested.
+- **A flyby is optional, but that's only partly proved.** A job with one is offered only if a second route passes a check. That the check is right, so that this route delivers on the same terms and never enters the moon's sphere, is only tested.
+- **You sign only by pressing `y`,** and for the job that the question is about. That this is the job that you selected is only tested.
+- **A catch needs position and speed, and nothing more.** Unless it has crashed, the tug picks up a derelict just when it's within 100 km and 10 m/s of it, and never drops it. A job is delivered just when the same holds at the Yard, with every derelict in tow. Working out where things are and how fast they move is only tested. So is a fact that the proof relies on: that a thing on an orbit stays between its nearest and farthest distances from each body.
+- **A burn is paid for by all that it moves:** the hull, the tank, the fuel and every derelict in tow. Fuel never goes up in flight, any burn takes some while there's some to take, and more mass never makes a burn cheaper. A burn that the fuel can't cover goes only as far as the fuel does. The change of velocity that a burn makes, and how near its cost is to the rocket equation, are only tested.
+- **Money adds up.** You're paid and billed for what has happened, never for what was only planned: the fee and any bonus on delivery, the fuel burned, the rescue or repairs, and the interest. Only a finished job is settled. That books just those amounts, and moves the calendar on, so the job can't be signed or paid again. Otherwise your cash less your debt changes only by a day's interest or a part's price. Setting the fees is only tested.
+- **The bonus is as foretold.** A flyby counts once the tug has been in the moon's sphere, unless it has crashed. If the forecast has the flyby as made or planned, flying that plan to delivery in a real job pays the bonus. If it has it as missed, that pays none.
+- **The logbook and the simulator cost nothing.** Nothing that you do on their screens changes your cash, debt, calendar, deliveries or tug, and neither is open during a real job. A run is of the very job that you signed, and starts with the plan that it ended with or with the Yard's. That you go back to the same board is only tested.
+- **A settled job is logged once, as it was booked.** Settling adds one entry, with that job's ending, total, fuel and plan, and drops only the oldest of a full logbook. After that only its best changes, and never for the worse. A run sets a best just when it has delivered, with any flyby, on less fuel, and didn't take over the Yard's route. The figure for the fuel that the Yard's route burns is only tested.
+- **A career reads back exactly as it was saved,** with its logbook and any run, if the same version of the game saved it. The game starts with the career that it has read. It saves nothing until it has taken a lock, and has read the file or found it missing. That the lock keeps a second game out, and that your latest career reaches the right file and survives there, are only tested. The game doesn't notice if something else changes or deletes that file while you play.
 
 ## What's only tested
 
