@@ -2,8 +2,8 @@
 import system { FakeDisk }
 import extra/tui
 import server/scenarios {
-  HostProcess, becomes_true, power_loss, read_file, run_command, set_disk_fault, start_command,
-  wait, write_file,
+  HostProcess, becomes_true, main_host, power_loss, read_file, remove_file, run_command,
+  set_disk_fault, start_command, wait, write_file,
 }
 import ./samples
 
@@ -250,4 +250,47 @@ test "whatever failed before, a save that succeeds leaves this career on the dis
   Fs.failing_changes = []
   Disk.restart(0)  // The power fails, and all that wasn't synced is lost.
   if is_saved { expect io.read_text(file) == save.encode(state.app.career) }
+}
+
+// A new career, once it has repaid 1,000 cr and had time to save that.
+fn start_and_repay() -> HostProcess {
+  game = start_game()
+  press(game, "p", "owed 59,000 cr")
+  wait(2s)
+  game
+}
+
+const repaid = Books { seed: 1, cash: 0, debt: 59_000 }
+
+fn text_of(books: Books) -> Text { save.encode(Career.new(books)) }
+
+fn has_printed(game: HostProcess, books: Books) -> Bool {
+  game.terminal_output().contains(text_of(books).trim())
+}
+
+fn remove_folder() {
+  remove_file(file)
+  main_host().edit_disk(disk => disk.folders.retain((path, _) => not path.ends_with("game")))
+}
+
+test "a file that's emptied or deleted is written again, with no key and at the end"
+    with scenarios {
+  on_a_machine(() => {
+    game = start_and_repay()
+    write_file(file, "")
+    wait(2s)
+    expect read_file(file) == text_of(repaid)
+
+    remove_file(file)
+    expect quit(game) == 0
+    _ = start_game("cash 0 cr   owed 59,000 cr")
+  })
+}
+
+test "a career whose folder has been deleted is printed" with scenarios {
+  on_a_machine(() => {
+    game = start_and_repay()
+    remove_folder()
+    expect quit(game) == 1 and has_printed(game, repaid)
+  })
 }
