@@ -67,6 +67,13 @@ fn load(file: Path) -> Career? {
 }
 
 fn State.save_changes(edit self, file: Path) {
+  // It succeeds only if it has just written this career to the file, or has just found it there.
+  claim if succeeds {
+    wanted = save.encode(@app.career)
+    (any io.save(path, written, _) returned _ { path == file and written == wanted.bytes })
+      or (any io.read(path, _) returned found { path == file and found == wanted.bytes })
+  }
+
   text = save.encode(@app.career)
   if @saved != text {
     @saved = none  // A save that fails may still have replaced the file.

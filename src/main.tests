@@ -294,3 +294,31 @@ test "a career whose folder has been deleted is printed" with scenarios {
     expect quit(game) == 1 and has_printed(game, repaid)
   })
 }
+
+// What the player or another program may do while a game is open. In a `failing_save`, the disk
+// fails once, after that many calls.
+type Event = repay | save | failing_save(calls: u8) | empty | delete
+
+test "whatever happens to the file, a save puts the career there or fails" (events: List<Event>)
+    with Fs, Disk, FileInfo, FileControl = FakeDisk.new() {
+  io.make_folders("game")
+  var career = Career.new(Books { seed: 1 })
+  var state = State { app: App.new(career) }
+  for event in events + [:save] {
+    match event {
+      :repay => {
+        career.repay(1)
+        state.app = App.new(career)
+      }
+      :empty => io.save(file, "")
+      :delete => io.remove(file)
+      :save | :failing_save(_) => {
+        var is_saved = true
+        if event is :failing_save(calls) { Fs.failing_calls = [calls % 40] }
+        state.save_changes(file) catch _ { is_saved = false }
+        Fs.failing_calls = []
+        expect if is_saved { io.read_text(file) == save.encode(career) } else { event != :save }
+      }
+    }
+  }
+}
