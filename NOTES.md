@@ -48,4 +48,4 @@
 - Backspace goes back to the last burn that has fired, even an empty one, or else to 0h00. In a real job's cockpit it only says that it can't, and time runs on.
 - A career that's left in the simulator opens there, even on a run's result. One that's left elsewhere in the logbook opens on the board.
 - `q` saves and quits from anywhere, even the help or a question, which it leaves unanswered.
-- The career is saved every second and at the end. If that fails there's a warning, and at the end the career is printed instead. Only one game can have a career open.
+- The career is saved every second and at the end. A missing or empty file is written again, even if the career hasn't changed, but a missing folder isn't made again. If a save fails there's a warning, and at the end the career is printed instead. Only one game can have a career open.

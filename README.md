@@ -55,7 +55,7 @@ The proofs don't rule out the game stopping on an error, such as an overflow, wh
 - **The bonus is as foretold.** A flyby counts once the tug has been in the moon's sphere, unless it has crashed. If the forecast has the flyby as made or planned, flying that plan to delivery in a real job pays the bonus. If it has it as missed, that pays none.
 - **The logbook and the simulator cost nothing.** Nothing that you do on their screens changes your cash, debt, calendar, deliveries or tug, and neither is open during a real job. A run is of the very job that you signed, and starts with the plan that it ended with or with the Yard's. That you go back to the same board is only tested.
 - **A settled job is logged once, as it was booked.** Settling adds one entry, with that job's ending, total, fuel and plan, and drops only the oldest of a full logbook. After that only its best changes, and never for the worse. A run sets a best just when it has delivered, with any flyby, on less fuel, and didn't take over the Yard's route. The figure for the fuel that the Yard's route burns is only tested.
-- **A career reads back exactly as it was saved,** with its logbook and any run, if the same version of the game saved it. The game starts with the career that it has read. It saves nothing until it has taken a lock, and has read the file or found it missing. That the lock keeps a second game out, and that your latest career reaches the right file and survives there, are only tested. The game doesn't notice if something else changes or deletes that file while you play.
+- **A career reads back exactly as it was saved,** with its logbook and any run, if the same version of the game saved it. The game starts with the career that it has read. It saves nothing until it has taken a lock, and has read the file or found it missing. That the lock keeps a second game out, and that your latest career reaches the right file and survives there, are only tested. The game doesn't notice if something else puts another career in that file while you play.
 
 ## What's only tested
 

@@ -31,7 +31,7 @@ claim never uses files except [files.read, claim_folder, io.save]
 
 type Failure { message: LogLine }
 
-// `saved` is what the file is known to hold, and `warning` says why the last save failed.
+// `saved` is what the last save wrote, if it succeeded. If not, `warning` says why.
 type State { app: App, saved: Text? = none, warning: Text = "" }
 
 fn choose_folder(options: Options) -> Path {
@@ -71,11 +71,12 @@ fn State.save_changes(edit self, file: Path) {
   claim if succeeds {
     wanted = save.encode(@app.career)
     (any io.save(path, written, _) returned _ { path == file and written == wanted.bytes })
-      or (any io.read(path, _) returned found { path == file and found == wanted.bytes })
+      or (any io.read(path, _) returned held { path == file and held == wanted.bytes })
   }
 
   text = save.encode(@app.career)
-  if @saved != text {
+  found = io.read(file) catch io.Error { reason: :missing, .. } { [] }
+  if @saved != text or found != text.bytes {
     @saved = none  // A save that fails may still have replaced the file.
     io.save(file, text)
   }
