@@ -295,6 +295,44 @@ test "a career whose folder has been deleted is printed" with scenarios {
   })
 }
 
+const changed = "Not saved: something else changed the file"
+const a_day_later = Books { seed: 1, clock: 1440, cash: 0, debt: 59_118 }
+
+test "a file that something else put there is left alone, until it's deleted" with scenarios {
+  theirs = each(text_of(Books { seed: 1, cash: 30_000, deliveries: 6 }), "hello")
+  on_a_machine(() => {
+    game = start_and_repay()
+    write_file(file, theirs)
+    expect becomes_true(2s, () => screen(game).contains(changed))
+    press(game, "ny", "day 2")
+    if each(false, true) {
+      expect quit(game) == 1 and has_printed(game, a_day_later) and read_file(file) == theirs
+    } else {
+      remove_file(file)
+      expect becomes_true(2s, () => not screen(game).contains("Not saved"))
+      expect quit(game) == 0
+      _ = start_game("owed 59,118 cr")
+    }
+  })
+}
+
+test "a second game that gets into a copy of the folder keeps its play" with scenarios {
+  on_a_machine(() => {
+    first = start_game()
+    wait(2s)
+    backup = read_file(file) else panic("it has been saved")
+    remove_folder()
+    write_file(file, backup)
+
+    second = start_game()
+    press(second, "nyny", "day 3")
+    expect quit(second) == 0
+    press(first, "p", "owed 59,000 cr")
+    expect quit(first) == 1 and has_printed(first, repaid)
+    expect read_file(file) == text_of(Books { seed: 1, clock: 2880, cash: 760 })
+  })
+}
+
 // What the player or another program may do while a game is open. In a `failing_save`, the disk
 // fails once, after that many calls.
 type Event = repay | save | failing_save(calls: u8) | empty | delete
