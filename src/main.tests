@@ -334,28 +334,49 @@ test "a second game that gets into a copy of the folder keeps its play" with sce
 }
 
 // What the player or another program may do while a game is open. In a `failing_save`, the disk
-// fails once, after that many calls.
-type Event = repay | save | failing_save(calls: u8) | empty | delete
+// fails once, after that many calls. A `restore` puts back the career of so many moves ago.
+type Event =
+  | repay
+  | save
+  | failing_save(calls: u8)
+  | empty
+  | delete
+  | restore(moves: u8)
+  | overwrite(List<u8>)
 
-test "whatever happens to the file, a save puts the career there or fails" (events: List<Event>)
-    with Fs, Disk, FileInfo, FileControl = FakeDisk.new() {
+fn contents() -> List<u8> {
+  io.read(file) catch io.Error { reason: :missing, .. } { [] }
+}
+
+test "whatever happens to the file, a save keeps what isn't its own, and else writes or fails" (
+  events: List<Event>,
+) with Fs, Disk, FileInfo, FileControl = FakeDisk.new() {
   io.make_folders("game")
-  var career = Career.new(Books { seed: 1 })
-  var state = State { app: App.new(career) }
+  var career = Career.new(Books { seed: 1 }), last_written = List<u8>()
+  var state = State { app: App.new(career) }, backups: List<Text> = [save.encode(career)]
   for event in events + [:save] {
     match event {
       :repay => {
         career.repay(1)
+        backups.insert(0, save.encode(career))
         state.app = App.new(career)
       }
       :empty => io.save(file, "")
       :delete => io.remove(file)
+      :restore(moves) => io.save(file, backups[moves % backups.size])
+      :overwrite(bytes) => io.save(file, bytes)
       :save | :failing_save(_) => {
+        before = contents()
         var is_saved = true
         if event is :failing_save(calls) { Fs.failing_calls = [calls % 40] }
         state.save_changes(file) catch _ { is_saved = false }
         Fs.failing_calls = []
-        expect if is_saved { io.read_text(file) == save.encode(career) } else { event != :save }
+        if not before.is_empty() and before != last_written {
+          expect not is_saved and contents() == before
+        } else {
+          expect if is_saved { contents() == backups[0].bytes } else { event != :save }
+          if contents() != before { last_written = contents() }
+        }
       }
     }
   }
