@@ -17,6 +17,7 @@
 11. Every job that's settled is logged exactly once, with what was really booked. After that only its best changes, and only to the lower fuel of a delivery that I flew.
 12. After a jump, the tug, its fuel, its tow and what I'm paid are exactly what flying to that minute would have made them.
 13. A jump never goes past the cursor.
+14. When I quit, my latest career is in its file or is printed, and nothing written there by anything else is lost, except in the very instant of a save.
 
 ## Other rules
 - Time goes in whole minutes. A burn takes no time, and there's at most one in a minute.
@@ -48,4 +49,5 @@
 - Backspace goes back to the last burn that has fired, even an empty one, or else to 0h00. In a real job's cockpit it only says that it can't, and time runs on.
 - A career that's left in the simulator opens there, even on a run's result. One that's left elsewhere in the logbook opens on the board.
 - `q` saves and quits from anywhere, even the help or a question, which it leaves unanswered.
-- The career is saved every second and at the end. A missing or empty file is written again, even if the career hasn't changed, but a missing folder isn't made again. If a save fails there's a warning, and at the end the career is printed instead. Only one game can have a career open.
+- The career is saved every second and at the end. A missing or empty file is written again, even if the career hasn't changed, but a missing folder isn't made again. If a save fails there's a warning, and at the end the career is printed instead. Only one game can have a folder open, but a copy that's put in its place is another folder.
+- A save fails if the file isn't empty, and holds anything but the bytes that this game last loaded or wrote, or if it can't be read. Saving resumes once it's deleted or emptied, or has those bytes again. A file that's empty when the game starts is refused as unreadable.

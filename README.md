@@ -10,6 +10,8 @@ You own a secondhand tug, and owe 60,000 credits on it. Plot burns around the pl
 
 It needs a terminal of at least 80 by 24 with a font that has Braille, and looks better in a bigger one. The career is saved as you play, in `$XDG_DATA_HOME/salvage` or else `~/.local/share/salvage`.
 
+If `career.json` there is emptied or deleted while you play, it's written again within two seconds. If something else changes it, as when you restore a backup, it's left alone, and that counts as a failed save: play goes on with a warning, and when you quit, your career is printed and the game exits with 1. Saving resumes if you delete that file or move it away. A change in the very instant of a save may be missed and overwritten, so quit before you restore a backup.
+
 ## A first job
 
 Press `?` for all the keys and a page of lessons. The line under the map says what to try next. In a new career with `--seed 1`:
@@ -55,8 +57,9 @@ The proofs don't rule out the game stopping on an error, such as an overflow, wh
 - **The bonus is as foretold.** A flyby counts once the tug has been in the moon's sphere, unless it has crashed. If the forecast has the flyby as made or planned, flying that plan to delivery in a real job pays the bonus. If it has it as missed, that pays none.
 - **The logbook and the simulator cost nothing.** Nothing that you do on their screens changes your cash, debt, calendar, deliveries or tug, and neither is open during a real job. A run is of the very job that you signed, and starts with the plan that it ended with or with the Yard's. That you go back to the same board is only tested.
 - **A settled job is logged once, as it was booked.** Settling adds one entry, with that job's ending, total, fuel and plan, and drops only the oldest of a full logbook. After that only its best changes, and never for the worse. A run sets a best just when it has delivered, with any flyby, on less fuel, and didn't take over the Yard's route. The figure for the fuel that the Yard's route burns is only tested.
-- **A career reads back exactly as it was saved,** with its logbook and any run, if the same version of the game saved it. The game starts with the career that it has read. It saves nothing until it has taken a lock, and has read the file or found it missing. That the lock keeps a second game out, and that your latest career reaches the right file and survives there, are only tested. The game doesn't notice if something else puts another career in that file while you play.
+- **A career reads back exactly as it was saved,** with its logbook and any run, if the same version of the game saved it. The game starts with the career that it has read. It saves nothing until it has taken a lock, and has read the file or found it missing. That the lock keeps a second game out is only tested.
+- **A save replaces only what's the game's own.** It has just read the file, and found it missing, empty, or with the bytes that the game has on record as its own. It succeeds only if it has written the career there, or has just found it there. Keeping that record, noticing a change while a save is under way, saving or printing at the end, and the file's surviving a power cut are only tested.
 
 ## What's only tested
 
-Gravity is compared with Kepler's exact orbits and the textbook's transfers, and spotting an impact with a model that takes far smaller steps. The screens are tested with chosen and random keys, a jump is compared with running time to the same minute, and the map's dots are compared with the path. Saving is tested on a simulated machine, with signals, and with kills, power cuts and a failing disk in the middle of a save, and a save that succeeds has to be on the disk whatever failed before it. Two careers that earlier versions saved in mid-job have to fly as they did then. `test/career.py` plays a job on the built program, going only by its screen, closes the window on another game, and opens a full logbook of long jobs within three seconds, to fly its last entry.
+Gravity is compared with Kepler's exact orbits and the textbook's transfers, and spotting an impact with a model that takes far smaller steps. The screens are tested with chosen and random keys, a jump is compared with running time to the same minute, and the map's dots are compared with the path. Saving is tested on a simulated machine, with signals, and with kills, power cuts and a failing disk in the middle of a save, and a save that succeeds has to be on the disk whatever failed before it. Its file is emptied, deleted and overwritten at random between saves. Two careers that earlier versions saved in mid-job have to fly as they did then. `test/career.py` plays a job on the built program, going only by its screen, closes the window on another game, and opens a full logbook of long jobs within three seconds, to fly its last entry.

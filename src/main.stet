@@ -2,6 +2,7 @@
 //
 // Runs the game on the terminal until the player quits, and keeps the career in FOLDER.
 import cli
+import file_changes { Snapshot }
 import io
 import screen_io { ScreenIo }
 import settings
@@ -26,13 +27,33 @@ const time_to_stop = 5s
 const save_interval = 1s
 
 // Nothing is saved without the lock, or over a file that couldn't be read.
-claim before io.save(_, _, _) { claim_folder returned _ and load returned _ }
-claim never uses files except [files.read, claim_folder, io.save]
+claim before Snapshot.replace_if_unchanged(_, _, _, _) {
+  claim_folder returned _ and CareerFile.load returned _
+}
+
+claim never uses files except [files.read, claim_folder, Snapshot.replace_if_unchanged]
+claim never uses Snapshot.replace_if_unchanged except [CareerFile.save]
 
 type Failure { message: LogLine }
 
-// `saved` is what the last save wrote, if it succeeded. If not, `warning` says why.
-type State { app: App, saved: Text? = none, warning: Text = "" }
+type CareerFile {
+  path: Path,
+  // What this game last read or wrote.
+  own: List<u8> = [],
+  // What a failed save may have left in the file, until the game has looked.
+  attempted: List<u8>? = none,
+  // The last write succeeded, so it would outlast a power cut.
+  is_synced: Bool = false,
+}
+
+data ChangedByAnother {}
+
+ChangedByAnother is Shown {
+  fn text(self) -> LogLine { "something else changed the file, so it's been left alone" }
+}
+
+// `warning` says why the last save failed.
+type State { app: App, file: CareerFile, warning: Text = "" }
 
 fn choose_folder(options: Options) -> Path {
   options.folder?.path()
@@ -51,43 +72,81 @@ fn claim_folder(folder: Path) -> io.Lock {
   }
 }
 
-fn load(file: Path) -> Career? {
+fn CareerFile.load(edit self) -> Career? {
   // Only a file that isn't there counts as no career.
-  claim if succeeds and result is none { io.read(file, _) failed io.Error { reason: :missing, .. } }
-  claim if succeeds and result is some(career) {
-    io.read(file, _) returned _ and last save.decode returned found and identical(found, career)
+  claim if succeeds and result is none {
+    io.read(@path, _) failed io.Error { reason: :missing, .. }
   }
 
-  bytes = io.read(file) catch io.Error { reason: :missing, .. } { return none }
-  save.decode(bytes) catch e {
+  claim if succeeds and result is some(career) {
+    io.read(@path, _) returned _ and last save.decode returned found and identical(found, career)
+  }
+
+  @own = io.read(@path) catch io.Error { reason: :missing, .. } { return none }
+  save.decode(@own) catch e {
     fail Failure {
-      message: "can't read the career in {file.display()}, so it's been left alone: {e}",
+      message: "can't read the career in {@path.display()}, so it's been left alone: {e}",
     }
   }
 }
 
-fn State.save_changes(edit self, file: Path) {
-  // It succeeds only if it has just written this career to the file, or has just found it there.
-  claim if succeeds {
-    wanted = save.encode(@app.career)
-    (any io.save(path, written, _) returned _ { path == file and written == wanted.bytes })
-      or (any io.read(path, _) returned held { path == file and held == wanted.bytes })
+// Reads the file, and fails if it holds anything that isn't this game's.
+fn CareerFile.look(edit self) -> Snapshot {
+  seen = file_changes.snapshot(
+    @path,
+    max(@own.size, @attempted?.size else 0),
+  ) catch io.Error { reason: :too_large, .. } {
+    fail ChangedByAnother {}
   }
 
-  text = save.encode(@app.career)
-  found = io.read(file) catch io.Error { reason: :missing, .. } { [] }
-  if @saved != text or found != text.bytes {
-    @saved = none  // A save that fails may still have replaced the file.
-    io.save(file, text)
+  if seen.bytes is some(found) and not found.is_empty() {
+    if found != @own and found != @attempted { fail ChangedByAnother {} }
+    @own = found
   }
 
-  (@saved, @warning) = (text, "")
+  @attempted = none
+  seen
 }
 
-// Play goes on if the disk fails, with a warning, and the save is tried again.
-fn State.autosave(edit self, file: Path) {
+fn CareerFile.save(edit self, career: Career) {
+  // It succeeds only if it has just written this career to the file, or has just found it there.
+  claim if succeeds {
+    wanted = save.encode(career)
+    (any Snapshot.replace_if_unchanged(_, path, written, _) returned _ {
+      path == @path and written == wanted.bytes
+    })
+      or (any file_changes.snapshot(path, _) returned held {
+        path == @path and held.bytes is some(found) and found == wanted.bytes
+      })
+  }
+
+  // It replaces only what it has just read, and only if that's nothing or is this game's.
+  claim before Snapshot.replace_if_unchanged(replaced, path, _, _) {
+    last file_changes.snapshot(path, _) returned held
+      and held.bytes == replaced.bytes
+      and if held.bytes is some(found) {
+        found.is_empty() or found == old @own or found == old @attempted
+      }
+  }
+
+  bytes = save.encode(career).into_bytes()
+  seen = @look()
+  if @is_synced and seen.bytes == bytes { return }
+
+  (@attempted, @is_synced) = (bytes, false)
+  seen.replace_if_unchanged(@path, bytes) catch e {
+    _ = @look()  // A save that fails may still have replaced the file.
+    fail e
+  }
+
+  (@own, @attempted, @is_synced) = (bytes, none, true)
+}
+
+// Play goes on if a save fails, with a warning, and the save is tried again.
+fn State.autosave(edit self) {
   if ui.every("save", save_interval) {
-    @save_changes(file) catch e { @warning = "Not saved: {e}" }
+    @warning = ""
+    @file.save(@app.career) catch e { @warning = "Not saved: {e}" }
   }
 
   if not @warning.is_empty() { ui.label(@warning, style: show.danger) }
@@ -96,19 +155,19 @@ fn State.autosave(edit self, file: Path) {
 fn play(options: Options) -> ui.Ending {
   // A career that was found is the one that's played.
   claim before App.new(played) {
-    last load returned found and (found is none or identical(found, played))
+    last CareerFile.load returned found and (found is none or identical(found, played))
   }
 
   folder = choose_folder(options)
   _lock = claim_folder(folder)
-  file: Path = "{folder}/career.json"
-  career = load(file) else Career.new(Books { seed: options.seed else Random.below(1 << 32) })
-  var state = State { app: App.new(career) }
+  var file = CareerFile { path: "{folder}/career.json" }
+  career = file.load() else Career.new(Books { seed: options.seed else Random.below(1 << 32) })
+  var state = State { app: App.new(career), file }
   (ending, received) = terminal.full_screen(time_to_stop, screen => with ScreenIo = screen.io() {
     ui.run(edit state, ui.Options { uses_mouse: false }, (edit draft, edit provider) => {
       with ui.View = edit provider {
         draft.app.run()
-        draft.autosave(file)
+        draft.autosave()
       }
     })
   }) catch e {
@@ -118,7 +177,7 @@ fn play(options: Options) -> ui.Ending {
   // If a signal stopped the program, it exits by that signal once main has returned.
   if received is some(signal) { Signals.exit_with_signal(signal) }
 
-  state.save_changes(file) catch e {
+  state.file.save(state.app.career) catch e {
     Console.print(save.encode(state.app.career))
     fail Failure { message: "can't save the career, so it's printed above: {e}" }
   }

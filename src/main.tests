@@ -230,26 +230,26 @@ const max_changes = 6  // that one save makes
 test "whatever failed before, a save that succeeds leaves this career on the disk for good"
     with Fs, Disk, FileInfo, FileControl = FakeDisk.new() {
   io.make_folders("game")
-  apps = [0, 1].map(minutes => {
+  careers = [0, 1].map(minutes => {
     var career = samples.sample_career()
     career.fly(minutes)
-    App.new(career)
+    career
   })
 
   // Either career is saved each time. Any one of the save's changes to the disk may fail, or none.
-  var state = State { app: apps[0] }, is_saved = false
+  var kept = CareerFile { path: file }, career = careers[0], is_saved = false
   for _ in 0..3 {
-    state.app = apps[each(0, 1)]
+    career = careers[each(0, 1)]
     passing = each(0..=max_changes)
     (Fs.failing_changes, is_saved) = ([passing], true)
-    state.save_changes(file) catch _ { is_saved = false }
+    kept.save(career) catch _ { is_saved = false }
     expect is_saved or passing < max_changes
-    if is_saved { expect io.read_text(file) == save.encode(state.app.career) }
+    if is_saved { expect io.read_text(file) == save.encode(career) }
   }
 
   Fs.failing_changes = []
   Disk.restart(0)  // The power fails, and all that wasn't synced is lost.
-  if is_saved { expect io.read_text(file) == save.encode(state.app.career) }
+  if is_saved { expect io.read_text(file) == save.encode(career) }
 }
 
 // A new career, once it has repaid 1,000 cr and had time to save that.
@@ -333,6 +333,50 @@ test "a second game that gets into a copy of the folder keeps its play" with sce
   })
 }
 
+test "a file that's put there while a slow save is under way is left alone" with scenarios {
+  on_a_machine(() => {
+    game = start_game()
+    wait(2s)
+    set_disk_fault(:slow(3s))
+    press(game, "p", "owed 59,000 cr")
+    wait(2s)
+    write_file(file, "hello")
+    set_disk_fault(:ok)
+    expect becomes_true(5s, () => screen(game).contains(changed))
+    expect quit(game) == 1 and has_printed(game, repaid) and read_file(file) == "hello"
+  })
+}
+
+test "a save that a signal cuts short isn't taken for another's change" with scenarios {
+  on_a_machine(() => {
+    game = start_game()
+    wait(2s)
+    set_disk_fault(:slow(500ms))
+    press(game, "p", "owed 59,000 cr")
+    wait(250ms * each(0..9))
+    game.signal(:term)
+    expect game.wait_for_exit(5s) is not none
+    expect not has_printed(game, repaid) and read_file(file) == text_of(repaid)
+  })
+}
+
+const max_calls = 40  // that one save makes
+
+test "a failed save isn't taken for another's change, even if the file can't then be read"
+    with Fs, Disk, FileInfo, FileControl = FakeDisk.new() {
+  io.make_folders("game")
+  var kept = CareerFile { path: file }
+  for cash in 0..2 {
+    passing = each(0..=max_calls)
+    Fs.failing_calls = [passing] + List.filled(max_calls, 0)
+    kept.save(Career.new(Books { seed: 1, cash })) catch _ { expect passing < max_calls }
+  }
+
+  Fs.failing_calls = []
+  kept.save(Career.new(repaid))
+  expect io.read_text(file) == text_of(repaid)
+}
+
 // What the player or another program may do while a game is open. In a `failing_save`, the disk
 // fails once, after that many calls. A `restore` puts back the career of so many moves ago.
 type Event =
@@ -353,13 +397,12 @@ test "whatever happens to the file, a save keeps what isn't its own, and else wr
 ) with Fs, Disk, FileInfo, FileControl = FakeDisk.new() {
   io.make_folders("game")
   var career = Career.new(Books { seed: 1 }), last_written = List<u8>()
-  var state = State { app: App.new(career) }, backups: List<Text> = [save.encode(career)]
+  var kept = CareerFile { path: file }, backups: List<Text> = [save.encode(career)]
   for event in events + [:save] {
     match event {
       :repay => {
         career.repay(1)
         backups.insert(0, save.encode(career))
-        state.app = App.new(career)
       }
       :empty => io.save(file, "")
       :delete => io.remove(file)
@@ -368,8 +411,8 @@ test "whatever happens to the file, a save keeps what isn't its own, and else wr
       :save | :failing_save(_) => {
         before = contents()
         var is_saved = true
-        if event is :failing_save(calls) { Fs.failing_calls = [calls % 40] }
-        state.save_changes(file) catch _ { is_saved = false }
+        if event is :failing_save(calls) { Fs.failing_calls = [calls % max_calls] }
+        kept.save(career) catch _ { is_saved = false }
         Fs.failing_calls = []
         if not before.is_empty() and before != last_written {
           expect not is_saved and contents() == before
