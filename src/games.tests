@@ -2,9 +2,9 @@
 import extra/term_ui as ui
 import extra/tui { Frame }
 import ./app { App }
-import ./career { Career }
-import ./flight { Plan }
-import ./samples { sample_career }
+import ./career { Books, Career }
+import ./flight { Flight, Plan }
+import ./samples { sample_career, settled_career }
 import ./save
 
 pub data Game { app: App, session: ui.Session }
@@ -17,6 +17,27 @@ pub fn game_with_plan(plan: Plan) -> Game {
   var career = sample_career()
   career.replan(plan)
   game(career)
+}
+
+// A new career that has signed for Osprey 3, and has these burns planned.
+pub fn osprey(plan: Plan) -> Game {
+  var career = Career.new(Books { seed: 1 })
+  career.sign(career.board().offers[0].contract)
+  career.replan(plan)
+  game(career)
+}
+
+// A real job or a run in the simulator, at 0h00 of this plan.
+pub fn job_or_run(plan: Plan) -> Game {
+  if each(true, false) { return game_with_plan(plan) }
+  var playing = game(settled_career(plan, 0))
+  _ = playing.press("lf")
+  playing
+}
+
+// The flight of the real job, or else of the simulator's run.
+pub fn Game.flight(self) -> Flight {
+  @app.career.mission?.flight else @app.career.run?.flight else panic("something is being flown")
 }
 
 // Returns the screen after these keys.
@@ -58,4 +79,8 @@ pub fn Game.restarted(self) -> Game { game(save.decode(save.encode(@app.career))
 // The rows of the open dialog, with single spaces.
 pub fn dialog_on(screen: Str) -> List<Text> {
   screen.lines().filter_map(row => row.split_text("│").get(1)?.words().list().join(" "))
+}
+
+pub fn total_on(debrief: Str) -> Text? {
+  debrief.lines().first_where(row => row.contains("Total"))?.words().list().join(" ")
 }

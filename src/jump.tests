@@ -1,9 +1,9 @@
 // The j key, on every screen of the whole game.
 import sim
-import ./career { Books, Career }
+import ./career { Books }
 import ./craft { Burn }
-import ./flight { Flight, Plan }
-import ./games { Game, dialog_on, game, game_with_plan }
+import ./flight { Plan }
+import ./games { dialog_on, game, game_with_plan, job_or_run, osprey, total_on }
 import ./samples {
   crashing_plan, sample_route, settled_career, sexton_books, sexton_career, sexton_slingshot,
 }
@@ -17,16 +17,7 @@ fn ahead(minutes: Int) -> Text {
   "3{right.repeat(minutes / 60)}2{right.repeat(minutes % 60 / 10)}1{right.repeat(minutes % 10)}"
 }
 
-// The flight of the real job, or else of the simulator's run.
-fn Game.flight(self) -> Flight {
-  @app.career.mission?.flight else @app.career.run?.flight else panic("something is being flown")
-}
-
 fn has_fuel(screen: Str, fuel: Str) -> Bool { screen.lines()[1].ends_with(" {fuel}") }
-
-fn total_on(debrief: Str) -> Text? {
-  debrief.lines().first_where(row => row.contains("Total"))?.words().list().join(" ")
-}
 
 fn four_burns() -> Plan {
   Map.of_pairs([
@@ -35,14 +26,6 @@ fn four_burns() -> Plan {
     (1471, Burn { forward: -978, outward: 2 }),
     (1811, Burn { forward: -1090, outward: -5 }),
   ])
-}
-
-// A new career that has signed for Osprey 3, and has these burns planned.
-fn osprey(plan: Plan) -> Game {
-  var career = Career.new(Books { seed: 1 })
-  career.sign(career.board().offers[0].contract)
-  career.replan(plan)
-  game(career)
 }
 
 test "j takes the tug to the cursor and stops there, but not from behind a question" {
@@ -164,14 +147,6 @@ test "j does nothing on the other screens, or behind the help or any question" {
   )
   career = playing.app.career
   expect playing.press("j") == before and playing.app.career == career
-}
-
-// A real job or a run in the simulator, at 0h00 of this plan.
-fn job_or_run(plan: Plan) -> Game {
-  if each(true, false) { return game_with_plan(plan) }
-  var playing = game(settled_career(plan, 0))
-  _ = playing.press("lf")
-  playing
 }
 
 test "a jump toward a crash is asked about each time, and made at the yes" {

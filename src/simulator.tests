@@ -13,8 +13,6 @@ fn result_on(screen: Str) -> List<Text> {
   screen.lines()[1..23].map(row => row.words().list().join(" ")).filter(row => not row.is_empty())
 }
 
-fn Game.flight(self) -> Flight { run_of(@app.career).flight }
-
 test "a run opens paused at the start, with the whole plan that the job ended with" {
   var plan = crashing_plan()
   plan[2000] = Burn { forward: 1 }  // This never fired.
