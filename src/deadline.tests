@@ -1,4 +1,5 @@
 // The last hour before the deadline, in the whole game.
+import sim
 import ./career { Career }
 import ./flight { Plan }
 import ./games { dialog_on, game, job_or_run, osprey, total_on }
@@ -85,4 +86,24 @@ test "a plan that crashes in the last hour is asked about once, as a crash" {
   asking = playing.press(" ")
   expect asking.contains("This path hits Ondra") and not asking.contains(question)
   expect playing.fly("y").contains("The tug hit Ondra")
+}
+
+// The keys that start, stop or answer for time, or move the cursor or the plan under it.
+const keys: List<Text> = [" ", "j", "y", "n", "\x1b", "]", right, "<", "w", "u", "g", "\x7f"]
+
+test "whatever is pressed, no deadline passes unless y has been pressed to a question about it" (
+  choices: List<u8>,
+) {
+  var playing = job_or_run(Map()), has_said_yes = false
+  var screen = playing.fly(sim.one_of([">>>", ">>> ", "]]]j"]))
+  for choice in choices.first_items(20) {
+    key = keys[choice % keys.size]
+    if key == "y" and dialog_on(screen).any(row => row.contains("deadline")) { has_said_yes = true }
+    _ = playing.press(key)
+    playing.beat(choice / 128)
+    screen = playing.press("")
+    if screen.contains("The deadline passed") { expect has_said_yes }
+    if not screen.contains("due in") { break }
+    if screen.contains("paused") { has_said_yes = false }
+  }
 }

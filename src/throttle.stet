@@ -109,6 +109,11 @@ pub fn Throttle.beat(edit self, flight: Flight) -> Size {
   claim if flight.outcome().status == :crashed and old @shown != flight.path { result == 0 }
   claim if not (old self).is_running() { result == 0 }
 
+  // No deadline passes without a yes to this very path.
+  claim if flight.outcome().status == :overdue and result > 0 and flight.now + result >= flight.end() {
+    old @accepts_crash and old @shown == flight.path
+  }
+
   // Otherwise time does run, at the chosen speed or in one jump.
   claim if old @mode is :running(until)
       and (flight.outcome().status != :crashed
