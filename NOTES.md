@@ -1,7 +1,7 @@
 # Notes
 
 ## Open questions about the spec
-- Should `j` skip the stop an hour before a crash or the deadline? The ticket has it go to the cursor with no pause at burns and catches, and doesn't mention that stop. It's kept, since a slip would otherwise lose a real job for good. So a jump into that last hour takes a second `j`.
+None.
 
 ## Rules that must always hold
 1. The tug flies exactly the path that I was shown, however fast time runs, and changing my plan never changes the past. If I rewind in the simulator and fly the same plan again, the tug takes exactly the same path.
@@ -18,6 +18,7 @@
 12. After a jump, the tug, its fuel, its tow and what I'm paid are exactly what flying to that minute would have made them.
 13. A jump never goes past the cursor.
 14. When I quit, my latest career is in its file or is printed, and nothing written there by anything else is lost, except in the very instant of a save.
+15. No deadline passes unless I've pressed `y` to a question about it.
 
 ## Other rules
 - Time goes in whole minutes. A burn takes no time, and there's at most one in a minute.
@@ -28,7 +29,8 @@
 - The forecast runs to the end of the job, but the map draws only 1.2 laps past the cursor or the last burn, unless the rest ends in a crash.
 - The closest approach is sought from the last burn at or before the cursor, as far as those 1.2 laps. If the tug starts out of reach and drawing away, the next pass is marked, even if it's further off.
 - Any edit or move of the cursor stops time, and so does the help, in a replay too. Unless the plan delivers, time also stops after the last burn, and then at each event and at the cursor. Such a plan always stops an hour before its end too, even with burns to come.
-- `j` asks about a crash just as Space does, even if the cursor is short of it. `y` then makes the jump, and `n` or Esc leaves the tug and the cursor where they were.
+- Space asks first if the plan ends in a crash, or if it runs into the deadline and an hour or less is left, in a real job and in the simulator. A yes holds only until time stops.
+- `j` asks just as Space does, even if the cursor is short of the end. `y` then makes the jump, and `n` or Esc leaves the tug and the cursor where they were.
 - A jump stops short of the cursor only for the stop an hour before a crash or the deadline. It says so, and leaves the cursor where it was.
 - While time runs, `j` only says to move the cursor ahead, and time runs on.
 - Undo goes back only as far as when time last ran or jumped, or the program or the simulator's run started. A rewind isn't undone, and doesn't stop earlier edits from being undone.

@@ -23,7 +23,9 @@ Press `?` for all the keys and a page of lessons. The line under the map says wh
 5. `]` moves past the catch. Plan the way home alike, with `s` in place of `w`.
 6. `Space` flies the plan, and `>` speeds up time. You can stop and replan at any moment.
 
-To fly only part of a plan, put the cursor where you want to stop, and press `j`. The tug jumps straight to that minute, and time stays stopped. A burn at that very minute is still ahead of you. It works in the simulator and on a route that you're watching too. Like `Space`, it asks first if the plan ends in a crash, and stops an hour before a crash or the deadline. Press `j` again to go on.
+To fly only part of a plan, put the cursor where you want to stop, and press `j`. The tug jumps straight to that minute, and time stays stopped. A burn at that very minute is still ahead of you. It works in the simulator and on a route that you're watching too.
+
+`Space` and `j` both ask first if the plan ends in a crash, and stop an hour before a crash or the deadline. In that last hour they also ask before a plan runs into the deadline, which loses the job. Only `y` goes on, and only until time stops again.
 
 If it goes wrong, `g` and `y` give up, and `r` then shows a route that works.
 
@@ -47,7 +49,8 @@ The proofs don't rule out the game stopping on an error, such as an overflow, wh
 
 - **The forecast is the flight.** The path depends only on the job and your burns. Running time at any speed only moves the tug along it, and a new plan leaves the past as it was. In the simulator, a rewind only moves the tug back along that path, to the last burn that has fired or else to the start. That an edit keeps the burns that have fired is checked at each edit.
 - **You fly toward a crash only after saying yes to it.** The forecast runs to the job's end, and any crash is its last event. Only `y` at the question says yes, and that holds only for that path, and only until time stops. If the plan ends in a crash or at the deadline, and that's more than an hour off, time stops at least an hour before it. Spotting the impact is only tested.
-- **A jump never goes past the cursor, and is the same as flying there.** In a real job and in the simulator, the two rules above hold for a jump too. It leaves time stopped, and your chosen speed as it was. Only the stop an hour before a crash or the deadline can cut it short. That `j` aims at the cursor's very minute, and jumping along a route that you're watching, are only tested.
+- **No deadline passes until you've said yes to it.** If the plan runs into the deadline, starting time asks first just when an hour or less is left. As with a crash, only `y` says yes, for that path and until time stops. What the question says is only tested.
+- **A jump never goes past the cursor, and is the same as flying there.** In a real job and in the simulator, the three rules above hold for a jump too. It leaves time stopped, and your chosen speed as it was. Only the stop an hour before a crash or the deadline can cut it short. That `j` aims at the cursor's very minute, and jumping along a route that you're watching, are only tested.
 - **Every contract can be done.** Each one is checked before it's offered, by flying a route under the same rules as you. That route delivers by the deadline with your tug, earns any flyby, and never runs short on a budget that fits your tank. Finding routes, and how much room the terms leave, are only tested.
 - **A flyby is optional, but that's only partly proved.** A job with one is offered only if a second route passes a check. That the check is right, so that this route delivers on the same terms and never enters the moon's sphere, is only tested.
 - **You sign only by pressing `y`,** and for the job that the question is about. That this is the job that you selected is only tested.

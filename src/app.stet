@@ -75,7 +75,8 @@ pub fn App.run(edit self) {
   // Nothing that's done in the logbook or the simulator changes the books.
   claim if old @screen is :archive(_, _) { @career.books == old @career.books }
 
-  // Nothing but the player's y says yes to a crash, signs for a job or gives one up.
+  // Nothing but the player's y says yes to a crash or the deadline, signs for a job or gives one
+  // up.
   claim before Throttle.say_yes(_) {
     last ui.is_pressed(key, _, _) returned true and key == :char('y')
   }

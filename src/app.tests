@@ -89,7 +89,7 @@ test "a crash and a missed deadline end the job" {
 
   var idle = game_with_plan(Map())
   expect idle.fly(">>> ").contains("due in 1h00")
-  expect idle.fly(" ").contains("The deadline passed")
+  expect idle.fly(" y").contains("The deadline passed")
 }
 
 test "Backspace in a real job only says that it can't rewind" {

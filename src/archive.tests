@@ -120,7 +120,7 @@ test "the newest 50 jobs are kept, and the list scrolls to the last" {
   expect playing.press("r").contains("delivers at {show.duration(oldest.demonstration().end())}")
   expect playing.press("\rf").contains("SIMULATOR  {show.names(oldest.job)}")
   expect playing.fly(">>> ").contains("due in 1h00")
-  expect playing.fly(" ").contains("The deadline passed")
+  expect playing.fly(" y").contains("The deadline passed")
   expect playing.press("\r").contains("50 of 50")
 }
 

@@ -126,7 +126,7 @@ pub fn Cockpit.watch(edit self, flight: Flight) -> Request? {
   if is_typed("j") { @jump_to_cursor(flight) }
   if is_typed(">") { @throttle.shift(1) }
   if is_typed("<") { @throttle.shift(-1) }
-  if @throttle.mode is :asking(_) { @ask_about_crash(flight) }
+  if @throttle.mode is :asking(_) { @ask_about_ending(flight) }
   if @throttle.is_running() and (@throttle.is_jump or ui.every("time", @throttle.warp.beat)) {
     return :fly(@throttle.beat(flight))
   }
@@ -154,10 +154,16 @@ fn Cockpit.look(edit self, flight: Flight) {
   if @planner.cursor != cursor { @throttle.pause() }
 }
 
-fn Cockpit.ask_about_crash(edit self, flight: Flight) {
-  ui.dialog("crash", "Crash ahead", () => {
-    body = flight.outcome().craft.body.title
-    ui.label("This path hits {body} in {show.duration(flight.end() - flight.now)}.", style: danger)
+fn Cockpit.ask_about_ending(edit self, flight: Flight) {
+  (end, left) = (flight.outcome(), show.duration(flight.end() - flight.now))
+  (title, warning) = if end.status == :crashed {
+    ("Crash ahead", "This path hits {end.craft.body.title} in {left}.")
+  } else {
+    ("Deadline ahead", "This plan runs into the deadline in {left}.\nThe job will be lost.")
+  }
+
+  ui.dialog("ending", title, () => {
+    ui.text(warning, style: danger)
     ui.label("Fly it anyway?")
     if ui.is_pressed(:char('y'), help: "fly") { @throttle.say_yes() }
     if ui.is_pressed(:char('n'), help: "keep planning") or ui.is_pressed(:escape) {

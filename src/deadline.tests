@@ -88,6 +88,11 @@ test "a plan that crashes in the last hour is asked about once, as a crash" {
   expect playing.fly("y").contains("The tug hit Ondra")
 }
 
+test "the help says that the deadline is asked about" {
+  var playing = osprey(Map())
+  expect playing.press("?").contains("before you fly toward a crash, or run into the deadline.")
+}
+
 // The keys that start, stop or answer for time, or move the cursor or the plan under it.
 const keys: List<Text> = [" ", "j", "y", "n", "\x1b", "]", right, "<", "w", "u", "g", "\x7f"]
 

@@ -165,7 +165,7 @@ test "a jump toward a crash is asked about each time, and made at the yes" {
   expect playing.flight().now == 33
 }
 
-test "a jump to a crash or the deadline stops an hour before it, says so, and goes on at a j" {
+test "a jump to a crash or the deadline stops an hour before it, says so, and goes on at a yes" {
   (plan, keys, stop, cursor, ending) = each(
     (crashing_plan(), "jy", "now 1h38", "CURSOR 2h38", "The tug hit Ondra at 2h38"),
     (Map(), "j", "now 2d 1h00", "CURSOR 2d 2h00", "The deadline passed at 2d 2h00"),
@@ -174,9 +174,9 @@ test "a jump to a crash or the deadline stops an hour before it, says so, and go
   screen = playing.press(right.repeat(50) + keys)
   expect screen.contains("paused (1 h/s)   {stop}") and screen.contains(cursor)
   expect screen.contains(
-    "Stopped an hour before the end, for a last chance. Press j again to go on."
+    "Stopped an hour before the end, for a last chance. Press j and then y to go on."
   )
-  expect playing.press(keys).contains(ending)
+  expect playing.press("jy").contains(ending)
 }
 
 test "j is in the help and the rows of keys, which still fit" {

@@ -27,7 +27,7 @@ pub table Refusal | message: Str {
   nothing_to_undo | "There's nothing to undo."
   cant_rewind     | "Only the simulator can rewind."
   nowhere_to_jump | "Move the cursor ahead first, and j jumps to it."
-  last_call       | "Stopped an hour before the end, for a last chance. Press j again to go on."
+  last_call       | "Stopped an hour before the end, for a last chance. Press j and then y to go on."
 }
 
 data Version { plan: Plan, cursor: Int }

@@ -23,16 +23,16 @@ pub type Throttle {
   pub readonly mode: Mode = :paused,
   // Time was last started for a jump, whose minutes all go by in one beat.
   pub readonly is_jump: Bool = false,
-  // The player has been asked about a crash, and has said yes, since time last stopped.
-  pub readonly accepts_crash: Bool = false,
+  // The player has said yes to a crash or the deadline since time last stopped.
+  pub readonly has_yes: Bool = false,
   // The path that the player was asked about. A yes holds for no other.
   pub readonly shown: Frozen<List<State>>? = none,
 }
   // A yes lasts only until time stops.
-  claim if @accepts_crash { @mode is :running(_) }
+  claim if @has_yes { @mode is :running(_) }
 
   // Only `say_yes` gives a yes, and only `start` asks a question or says what it's about.
-  claim every method except [say_yes] { old @accepts_crash or not @accepts_crash }
+  claim every method except [say_yes] { old @has_yes or not @has_yes }
   claim every method except [start] {
     identical(@shown, old @shown) and (old @mode is :asking(_) or @mode is not :asking(_))
   }
@@ -58,19 +58,22 @@ pub fn Throttle.shift(edit self, by: Int) {
 }
 
 pub fn Throttle.pause(edit self) {
-  claim @mode == :paused and not @accepts_crash
+  claim @mode == :paused and not @has_yes
 
-  (@mode, @accepts_crash) = (:paused, false)
+  (@mode, @has_yes) = (:paused, false)
 }
 
-// Starts time, or asks first if there's a crash anywhere ahead.
+// Starts time, or asks first if there's a crash anywhere ahead, or the deadline within an hour.
 pub fn Throttle.start(edit self, flight: Flight, cursor: Int, is_jump: Bool = false) {
   require not is_jump or cursor > flight.now
 
   claim @is_jump == is_jump and @warp == old @warp
-  claim not @accepts_crash
-  claim @is_running() == (flight.outcome().status != :crashed)
-  claim if flight.outcome().status == :crashed {
+  claim not @has_yes
+
+  spec must_ask = flight.outcome().status == :crashed
+    or (flight.outcome().status == :overdue and flight.job.deadline - flight.now <= 60)
+  claim @is_running() == not must_ask
+  claim if must_ask {
     @mode is :asking(_) and @shown is some(path) and identical(path, flight.path)
   }
 
@@ -89,35 +92,38 @@ pub fn Throttle.start(edit self, flight: Flight, cursor: Int, is_jump: Bool = fa
   }
 
   until = with_last_call(flight, if is_jump { cursor } else { next_stop(flight, cursor) })
-  @mode = if flight.outcome().status == :crashed { :asking(until) } else { :running(until) }
-  (@is_jump, @accepts_crash, @shown) = (is_jump, false, flight.path)
+  @mode = if needs_yes(flight, until) { :asking(until) } else { :running(until) }
+  (@is_jump, @has_yes, @shown) = (is_jump, false, flight.path)
 }
 
 pub fn Throttle.say_yes(edit self) {
   claim if old @mode is :asking(until) {
-    @mode == :running(until) and @accepts_crash
+    @mode == :running(until) and @has_yes
   } else {
     identical(self, old self)
   }
 
-  if @mode is :asking(until) { (@mode, @accepts_crash) = (:running(until), true) }
+  if @mode is :asking(until) { (@mode, @has_yes) = (:running(until), true) }
 }
 
 // Returns how many minutes to fly at this beat, and pauses if they reach the stop.
 pub fn Throttle.beat(edit self, flight: Flight) -> Size {
-  claim if flight.outcome().status == :crashed and not old @accepts_crash { result == 0 }
+  claim if flight.outcome().status == :crashed and not old @has_yes { result == 0 }
   claim if flight.outcome().status == :crashed and old @shown != flight.path { result == 0 }
   claim if not (old self).is_running() { result == 0 }
 
   // No deadline passes without a yes to this very path.
-  claim if flight.outcome().status == :overdue and result > 0 and flight.now + result >= flight.end() {
-    old @accepts_crash and old @shown == flight.path
+  claim if flight.outcome().status == :overdue
+      and result > 0
+      and flight.now + result >= flight.end() {
+    old @has_yes and old @shown == flight.path
   }
 
   // Otherwise time does run, at the chosen speed or in one jump.
   claim if old @mode is :running(until)
-      and (flight.outcome().status != :crashed
-        or (old @accepts_crash and old @shown == flight.path)) {
+      and (flight.outcome().status == :delivered
+        or (flight.outcome().status == :overdue and until <= flight.end() - 60)
+        or (old @has_yes and old @shown == flight.path)) {
     left = until - flight.now
     result == max(0, if @is_jump { left } else { min(left, @warp.minutes) })
   }
@@ -127,11 +133,17 @@ pub fn Throttle.beat(edit self, flight: Flight) -> Size {
   claim @warp == old @warp
 
   :running(until) = @mode else return 0
-  is_allowed = flight.outcome().status != :crashed or (@accepts_crash and @shown == flight.path)
+  is_allowed = not needs_yes(flight, until) or (@has_yes and @shown == flight.path)
   left = if is_allowed { max(until - flight.now, 0) } else { 0 }
   minutes = if @is_jump { left } else { min(left, @warp.minutes) }
   if minutes == 0 or flight.now + minutes == until { @pause() }
   minutes
+}
+
+// Whether the player has to say yes before time runs to this minute.
+fn needs_yes(flight: Flight, until: Int) -> Bool {
+  status = flight.outcome().status
+  status == :crashed or (status == :overdue and until > flight.end() - last_call)
 }
 
 // A finished plan is flown to its end. Otherwise time stops wherever the player is likely to want

@@ -21,6 +21,8 @@ test "an unfinished plan stops after its last burn, at the cursor, and before th
   var throttle = at_warp(each(Warp.all))
   for stop in [500, 777, 2940, 3000] {
     throttle.start(flight, 777)
+    expect throttle.is_running() == (stop < 3000)
+    throttle.say_yes()
     expect throttle.run(edit flight) == stop
   }
 }
@@ -51,13 +53,22 @@ test "a yes counts for nothing unless the question is open" {
   throttle.start(crashing, 0)
   if each(false, true) { throttle.pause() } else { throttle.start(Flight.new(sample_job()), 0) }
   throttle.say_yes()
-  expect not throttle.accepts_crash and throttle.beat(crashing) == 0
+  expect not throttle.has_yes and throttle.beat(crashing) == 0
 }
 
 test "time stops if a crash appears while it's running" {
   var throttle = Throttle.new()
   throttle.start(Flight.new(sample_job()), 0)
   expect throttle.beat(Flight.new(sample_job(), crashing_plan())) == 0 and not throttle.is_running()
+}
+
+test "the deadline is asked about when an hour or less is left, and not a minute sooner" {
+  var flight = Flight.new(sample_job()), throttle = Throttle.new()
+  left = each(61, 60, 1)
+  flight.fly(3000 - left)
+  throttle.start(flight, 3000, is_jump: each(false, true))
+  expect throttle.is_running() == (left == 61)
+  expect throttle.beat(flight) == if left == 61 { 1 } else { 0 }
 }
 
 test "the speed stops at both ends of its range" {
@@ -96,7 +107,7 @@ test "a jump toward a crash waits for a yes, even if it ends short of the crash"
   throttle.start(flight, 30, is_jump: true)
   expect throttle.mode is :asking(_) and throttle.beat(flight) == 0
   throttle.say_yes()
-  expect throttle.beat(flight) == 30 and not throttle.accepts_crash
+  expect throttle.beat(flight) == 30 and not throttle.has_yes
 }
 
 test "a jump into the last hour before a crash or the deadline stops at its start" {
