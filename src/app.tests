@@ -67,6 +67,30 @@ test "the board's keys do nothing behind the question, and n or Esc goes back to
   expect playing.press("\r") == asking
 }
 
+test "one n too many after declining a job only asks, and y then waits one day" {
+  var playing = game(Career.new(Books { seed: 1 }))
+  asking = playing.press("\rnn")
+  expect asking.contains("day 1") and asking.contains("cash 1,000 cr")
+  expect dialog_on(asking)
+    == ["A day costs 120 cr in interest.", "These jobs will go.", "y wait n back to the board"]
+  expect playing.press("\x1b").contains("Osprey 3")
+
+  later = playing.press("ny")
+  expect later.contains("day 2") and later.contains("cash 880 cr") and later.contains("Kestrel 2")
+  expect playing.press("y") == later
+}
+
+test "the board's keys do nothing behind the question about waiting, and n or Esc changes nothing" {
+  career = Career.new(Books { seed: 1, cash: 20_000 })
+  var playing = game(career)
+  board = playing.press("\x1b[B")
+  asking = playing.press("n")
+  expect playing.press(each("\r", "\x1b[A", "\x1b[H", "\t\x1b[A", "e", "t", "p", "P", "l", "?"))
+    == asking
+  expect playing.press(each("n", "\x1b")) == board and playing.app.career == career
+  expect playing.selection().starts_with("Below the Yard")
+}
+
 test "a job is planned by keys, flown, and paid once" {
   var playing = game(sample_career())
   _ = playing.press("w".repeat(17) + ".cm]")

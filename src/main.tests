@@ -136,6 +136,7 @@ test "q saves and quits from the help and the other questions, and answers none"
     ("\rywg", "Give up this job?", "fwd 10.0"),
     ("\rygyfwg", "Leave the simulator?", "fwd 10.0"),
     ("p\r", "Sign for this job?", "owed 59,000 cr"),
+    ("pn", "Wait a day?", "owed 59,000 cr"),
   )
   on_a_machine(() => {
     game = start_game()

@@ -135,12 +135,32 @@ def close_the_window():
         assert json.load(file)["books"]["debt"] == 59000
 
 
-def watch_the_longest_job_on_a_large_screen():
-    os.mkdir("veteran")
-    with open("veteran/career.json", "w") as file:
+def write_a_late_career(folder):
+    os.mkdir(folder)
+    with open(f"{folder}/career.json", "w") as file:
         tug = {"engine": "comet", "tank": "reservoir"}
         json.dump({"books": {"seed": 1, "deliveries": 20, "tug": tug}}, file)
 
+
+def hold_n_on_a_late_board():
+    write_a_late_career("held")
+    game = Game("held")
+    game.wait_for("Two around Tarn")
+    for _ in range(30):
+        os.write(game.keyboard, b"n")
+        time.sleep(1 / 30)
+
+    started = time.monotonic()
+    game.quit()
+    took = time.monotonic() - started
+    assert took < 2, took
+    with open("held/career.json") as file:
+        books = json.load(file)["books"]
+    assert (books["clock"], books["cash"], books["debt"]) == (0, 1000, 60000), books
+
+
+def watch_the_longest_job_on_a_large_screen():
+    write_a_late_career("veteran")
     started = time.monotonic()
     game = Game("veteran", columns=240, rows=70)
     game.wait_for("Two around Tarn")
@@ -200,5 +220,6 @@ def fly_with_a_full_logbook():
 
 do_a_first_job()
 close_the_window()
+hold_n_on_a_late_board()
 watch_the_longest_job_on_a_large_screen()
 fly_with_a_full_logbook()
