@@ -89,6 +89,12 @@ pub fn App.run(edit self) {
     last ui.is_pressed(key, _, _) returned true and key == :char('y')
   }
 
+  // Nor is a day waited without a y, and then it's just one.
+  claim Career.wait_a_day.calls.size <= 1
+  claim before Career.wait_a_day(_) {
+    last ui.is_pressed(key, _, _) returned true and key == :char('y')
+  }
+
   // The job that's signed is the one that the question is about.
   claim before Career.sign(_, contract) {
     last office.draw_question(asked) returned _ and identical(asked.contract, contract)
