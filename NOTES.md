@@ -18,7 +18,7 @@ None.
 12. After a jump, the tug, its fuel, its tow and what I'm paid are exactly what flying to that minute would have made them.
 13. A jump never goes past the cursor.
 14. When I quit, my latest career is in its file or is printed, and nothing written there by anything else is lost, except in the very instant of a save.
-15. No deadline passes unless I've pressed `y` to a question about it.
+15. No deadline passes, and no day is waited, unless I've pressed `y` to a question about it.
 
 ## Other rules
 - Time goes in whole minutes. A burn takes no time, and there's at most one in a minute.
@@ -38,6 +38,7 @@ None.
 - A slingshot job needs two routes: one that earns the bonus, and one that never enters that moon's sphere. If either isn't found, it's left off that day's board.
 - After a purchase, the same job stays selected if it's still on the board. Otherwise the first is.
 - Enter on the board asks first, giving the kind of job, its derelicts, its pay and what giving up costs. `n` or Esc goes back with nothing changed, and the board's keys do nothing meanwhile.
+- `n` on the board asks first in the same way, giving the day's interest and saying that these jobs will go. `y` waits one day.
 - A budget is 12% to 40% more than the found route needs, and a job is out of reach if that doesn't fit the tank. A deadline is half as long again as the route, plus 12 hours. With two routes, the budget is from the one that needs more fuel, and the deadline from the one that takes longer.
 - A signed job keeps its terms, so a slingshot in an old save may need its flyby.
 - A flyby's bonus is for entering the named moon's sphere, and is paid on delivery. The flyby is optional, and the board says so. Throughout such a job, the cockpit says that the flyby has been made, that the plan will make it, or that the plan misses it, whether or not the plan delivers.

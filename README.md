@@ -29,6 +29,8 @@ To fly only part of a plan, put the cursor where you want to stop, and press `j`
 
 If it goes wrong, `g` and `y` give up, and `r` then shows a route that works.
 
+If no job on the board suits you, `n` asks about waiting a day, and `y` waits. That costs the day's interest, and replaces the whole board.
+
 ## The logbook and the simulator
 
 Each job that you settle goes in the logbook, which keeps the newest 50. The simulator flies any of them again, just as you signed it, and costs nothing.
@@ -54,6 +56,7 @@ The proofs don't rule out the game stopping on an error, such as an overflow, wh
 - **Every contract can be done.** Each one is checked before it's offered, by flying a route under the same rules as you. That route delivers by the deadline with your tug, earns any flyby, and never runs short on a budget that fits your tank. Finding routes, and how much room the terms leave, are only tested.
 - **A flyby is optional, but that's only partly proved.** A job with one is offered only if a second route passes a check. That the check is right, so that this route delivers on the same terms and never enters the moon's sphere, is only tested.
 - **You sign only by pressing `y`,** and for the job that the question is about. That this is the job that you selected is only tested.
+- **You wait only by pressing `y`,** and for one day at a time. That this answers a question about waiting is only tested.
 - **A catch needs position and speed, and nothing more.** Unless it has crashed, the tug picks up a derelict just when it's within 100 km and 10 m/s of it, and never drops it. A job is delivered just when the same holds at the Yard, with every derelict in tow. Working out where things are and how fast they move is only tested. So is a fact that the proof relies on: that a thing on an orbit stays between its nearest and farthest distances from each body.
 - **A burn is paid for by all that it moves:** the hull, the tank, the fuel and every derelict in tow. Fuel never goes up in flight, any burn takes some while there's some to take, and more mass never makes a burn cheaper. A burn that the fuel can't cover goes only as far as the fuel does. The change of velocity that a burn makes, and how near its cost is to the rocket equation, are only tested.
 - **Money adds up.** You're paid and billed for what has happened, never for what was only planned: the fee and any bonus on delivery, the fuel burned, the rescue or repairs, and the interest. Only a finished job is settled. That books just those amounts, and moves the calendar on, so the job can't be signed or paid again. Otherwise your cash less your debt changes only by a day's interest or a part's price. Setting the fees is only tested.

@@ -288,6 +288,7 @@ test "every page of help fit the screen, and stop time" {
   expect keys.contains("look at the cursor, or a body") and keys.contains("the target at that time")
   lessons = playing.press("?")
   expect lessons.contains("CATCHING") and lessons.contains("time only runs when you say")
+  expect lessons.contains("n and then y waits a day, which costs its interest.")
   logged = playing.press("?")
   expect logged.contains("THE LOGBOOK") and logged.contains("route never counts.")
   expect playing.press("?") == keys and keys.contains("Backspace  rewind, in the simulator")

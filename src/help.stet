@@ -41,6 +41,8 @@ const lessons = """
 
   FUEL  Whatever you tow makes each burn dearer, so save most of the tank
   for the way home. Planning is free, and time only runs when you say.
+
+  NEW JOBS  On the board, n and then y waits a day, which costs its interest.
   """
 
 const logbook = """

@@ -10,7 +10,12 @@ import ./widgets
 const installment = 1000
 
 // `notice` answers the last key that changed something, or tried to.
-pub type Office { board: Board, selected: Size = 0, notice: Text = "" }
+pub type Office {
+  board: Board,
+  selected: Size = 0,
+  notice: Text = "",
+  is_asking_to_wait: Bool = false,
+}
 
 pub fn Office.new(career: Career) -> Office { Office { board: career.board() } }
 
@@ -62,7 +67,7 @@ pub fn Office.run(edit self, edit career: Career) -> Offer? {
       if offers.get(@selected) is some(offer) {
         details(offer.contract)
       } else {
-        ui.text("No route was found today. Press n to wait a day.")
+        ui.text("No route was found today. Press n and then y to wait a day.")
       }
 
       ui.spacer()
@@ -91,15 +96,26 @@ pub fn Office.run(edit self, edit career: Career) -> Offer? {
   if widgets.is_typed("t") { @buy(edit career, :tank) }
   if widgets.is_typed("p") { @repay(edit career, installment) }
   if widgets.is_typed("P") { @repay(edit career, books.cash) }
-  if widgets.is_typed("n") {
-    career.wait_a_day()
-    self = Office {
-      board: career.board(),
-      notice: "A day goes by, at {show.credits(books.daily_interest())} in interest.",
-    }
-  }
-
+  if widgets.is_typed("n") { @is_asking_to_wait = true }
+  if @is_asking_to_wait { @ask_about_waiting(edit career) }
   none
+}
+
+fn Office.ask_about_waiting(edit self, edit career: Career) {
+  interest = show.credits(career.books.daily_interest())
+  ui.dialog("wait", "Wait a day?", () => {
+    ui.text("A day costs {interest} in interest.\nThese jobs will go.", style: caution)
+    if ui.is_pressed(:char('y'), help: "wait") {
+      career.wait_a_day()
+      self = Office { board: career.board(), notice: "A day goes by, at {interest} in interest." }
+    }
+
+    if ui.is_pressed(:char('n'), help: "back to the board") or ui.is_pressed(:escape) {
+      @is_asking_to_wait = false
+    }
+
+    ui.key_help()
+  })
 }
 
 // What the player is told before they sign.

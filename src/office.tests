@@ -91,7 +91,7 @@ test "whatever is done in the office, Enter gives the selected job if it's there
   at.session.send_event(
     each(at.session.active_events().filter(event => event is :key(:char(_), _)))
   )
-  _ = at.press("\r")
+  _ = at.press("y\r")  // The y answers the question about waiting, if that's open.
   contracts = at.office.board.offers.map(offer => offer.contract)
   expect at.chosen
     == (contracts.first_where(each => each.job.derelicts == wanted) else contracts[0])
@@ -105,12 +105,12 @@ test "the loan is repaid by the thousand, or with all the cash" {
 
 test "waiting moves the calendar" {
   var at = visit(Books { seed: 1 })
-  expect at.press("n").contains("day 2")
+  expect at.press("ny").contains("day 2")
 }
 
 test "whatever is done in the office, every offer on the board can still be signed" {
   var at = visit(Books { seed: 1, cash: 20_000 })
-  _ = at.press(each("e", "t", "p", "P", "n"))
+  _ = at.press(each("e", "t", "p", "P", "ny"))
   expect at.office.board.offers.size == 2
   expect at.office.board.offers.all(offer => at.career.can_sign(offer.contract))
 }
