@@ -1,0 +1,88 @@
+// Careers whose numbers are at their limits, in the whole game.
+import ./career { Books, Career }
+import ./games { Game, game }
+import ./samples { sample_career }
+import ./save
+
+const last_minute = 1_000_000_000_000
+const most_credits = 1_000_000_000_000_000
+const most_deliveries = 1_000_000_000_000
+
+fn opened(books: Books) -> Game { game(Career.new(books)).restarted() }
+
+// Flies the Yard's route for the job that has been signed, up to its debrief.
+fn Game.delivered(self) -> Game {
+  var career = @app.career
+  signed = career.mission?.contract else panic("it has a job")
+  career.replan(signed.route)
+  career.fly(signed.job.deadline)
+  game(career)
+}
+
+test "a day is waited, unless that would pass a limit" {
+  (books, limit) = each<(Books, Str?)>(
+    (Books { seed: 1, clock: last_minute }, "the calendar"),
+    (Books { seed: 1, clock: last_minute - 1439 }, "the calendar"),
+    (Books { seed: 1, clock: last_minute - 1440 }, none),
+    (Books { seed: 1, cash: 0, debt: most_credits }, "your debt"),
+    (Books { seed: 1, cash: 119, debt: most_credits }, "your debt"),
+    (Books { seed: 1, cash: 0, debt: most_credits - 120 }, none),
+    (Books { seed: 1, cash: most_credits }, none),
+    (Books { seed: 1, deliveries: most_deliveries }, none),
+  )
+  var playing = opened(books)
+  screen = playing.press("ny")
+  if limit is some(passed) {
+    expect screen.contains("You can't wait: {passed} could go past the game's limit.")
+    expect playing.app.career.books == books
+  } else {
+    expect screen.contains("A day goes by") and playing.app.career.books.clock == books.clock + 1440
+  }
+
+  expect playing.restarted().app.career == playing.app.career
+}
+
+// Osprey 3 pays 3,050 cr. It can cost 1,020 cr of fuel, 2,500 of repairs and 290 of interest.
+test "a job isn't signed if settling it could pass a limit" {
+  (books, limit) = each(
+    (Books { seed: 1, clock: last_minute - 2000 }, "the calendar"),
+    (Books { seed: 1, cash: 0, debt: most_credits }, "your debt"),
+    (Books { seed: 1, cash: 3809, debt: most_credits }, "your debt"),
+    (Books { seed: 1, cash: most_credits }, "your cash"),
+    (Books { seed: 1, cash: most_credits - 3049 }, "your cash"),
+    (Books { seed: 1, deliveries: most_deliveries }, "your deliveries"),
+  )
+  var playing = opened(books)
+  expect playing.press("\ry").contains("You can't sign: {limit} could go past the game's limit.")
+  expect playing.app.career == Career.new(books)
+}
+
+test "a job that only just has room can be given up or delivered" {
+  books = each(
+    Books { seed: 1, clock: last_minute - 10_000 },
+    Books { seed: 1, cash: 3810, debt: most_credits },
+    Books { seed: 1, cash: most_credits - 3050 },
+    Books { seed: 1, deliveries: most_deliveries - 1 },
+  )
+  var playing = opened(books)
+  _ = playing.press("\ry")
+  is_delivered = each(false, true)
+  if is_delivered { playing = playing.delivered() } else { _ = playing.press("gy") }
+  expect playing.press("\r").contains("Enter sign") and playing.app.career.logbook.size == 1
+  expect playing.app.career.books.deliveries == books.deliveries + if is_delivered { 1 } else { 0 }
+  expect playing.restarted().app.career == playing.app.career
+}
+
+test "the calendar's last minute has no jobs, and says why" {
+  var playing = opened(Books { seed: 1, clock: last_minute })
+  expect playing.press("\ry").contains("There are no jobs, and the calendar ends today.")
+}
+
+test "a save whose job was signed with no room to settle it is refused" {
+  (from, to) = each(
+    (`"cash":1000,"debt":60000`, "\"cash\":0,\"debt\":{most_credits}"),
+    (`"cash":1000`, "\"cash\":{most_credits}"),
+    (`"deliveries":0`, "\"deliveries\":{most_deliveries}"),
+  )
+  expect save.decode(save.encode(sample_career()).replace(from, to)) fails save.ImpossibleMission {}
+}
