@@ -285,20 +285,30 @@ pub fn Career.settle(edit self) {
   }
 
   ended = @mission.take() else panic("only a mission can be settled")
-  total = ended.statement(@books).total()
-  @books.add(total)
+  total = @books.close(ended)
   @logbook.truncate(max_entries - 1)
   @logbook.insert(newest, Frozen.of(Entry.new(ended.contract, ended.flight, total)))
+}
+
+// Books the mission, and returns its statement's total.
+fn Books.close(edit self, ended: Mission) -> Int {
+  // However a job ends, no number passes its limit.
+  claim never panics
+
+  total = ended.statement(self).total()
+  @add(total)
 
   // If no time went by, the same board would be posted again.
-  @books.clock += max(ended.flight.now, 1)
-  if ended.is_delivered() { @books.deliveries += 1 }
+  @clock += max(ended.flight.now, 1)
+  if ended.is_delivered() { @deliveries += 1 }
+  total
 }
 
 // Lets a day go by, which brings other offers.
 pub fn Career.wait_a_day(edit self) {
   require @mission is none
 
+  claim never panics
   claim @books.worth() == old @books.worth() - (old @books).daily_interest()
   claim is_interest(
     old @books.cash - old @books.debt - (@books.cash - @books.debt),

@@ -1,4 +1,5 @@
 // Careers whose numbers are at their limits, in the whole game.
+import sim
 import ./career { Books, Career }
 import ./games { Game, game }
 import ./samples { sample_career }
@@ -85,4 +86,44 @@ test "a save whose job was signed with no room to settle it is refused" {
     (`"deliveries":0`, "\"deliveries\":{most_deliveries}"),
   )
   expect save.decode(save.encode(sample_career()).replace(from, to)) fails save.ImpossibleMission {}
+}
+
+type Step = wait | repay | buy | give_up | deliver
+
+test "however near its limits a career is, a step works or is refused, and it opens again" (
+  seed: Int,
+  minutes_left: u16,
+  cash: u16,
+  room: u16,
+  steps: List<Step>,
+) {
+  var playing = opened(Books {
+    seed,
+    clock: sim.one_of([0, last_minute - Int(minutes_left)]),
+    cash: sim.one_of([Int(cash), most_credits - Int(cash)]),
+    debt: sim.one_of([60_000, most_credits - Int(room)]),
+  })
+
+  for step in steps.first_items(3) {
+    before = playing.app.career
+    var screen = playing.press(match step {
+      :wait => "ny"
+      :repay => "p"
+      :buy => "t"
+      :give_up | :deliver => "\ry"
+    })
+
+    if playing.app.career.mission is not none {
+      playing = playing.restarted()
+      if step == :deliver { playing = playing.delivered() } else { _ = playing.press("gy") }
+      screen = playing.press("\r")
+    }
+
+    expect playing.app.career.mission is none
+    if playing.app.career == before and step is :wait | :give_up | :deliver {
+      expect ["the game's limit", "No route was found", "no jobs"].any(why => screen.contains(why))
+    }
+
+    expect playing.restarted().app.career == playing.app.career
+  }
 }
