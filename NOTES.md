@@ -19,6 +19,7 @@ None.
 13. A jump never goes past the cursor.
 14. When I quit, my latest career is in its file or is printed, and nothing written there by anything else is lost, except in the very instant of a save.
 15. No deadline passes, and no day is waited, unless I've pressed `y` to a question about it.
+16. Every job that I've signed can be settled, and whatever the game saves opens again.
 
 ## Other rules
 - Time goes in whole minutes. A burn takes no time, and there's at most one in a minute.
@@ -46,6 +47,7 @@ None.
 - A bill that cash can't cover joins the debt, and the tug is never lost.
 - Interest is 0.2% a day, on no more than the first 60,000 cr, and the calendar moves only in flight or by waiting.
 - Play goes on after the loan is paid off.
+- A job could pass a limit if its whole pay would, or one more delivery, or the time to its deadline, or a bill for all of its fuel, a crash and that time's interest. It stays on the board, but Enter refuses it without asking, as `n` does a wait that would pass one. The board thins out in the calendar's last week.
 - The logbook keeps the newest 50 jobs, and opens on the newest. An older save starts with none, and its job in progress is logged when it's settled.
 - A best is the least fuel burned in a delivery, real or simulated, that made any flyby. A tie isn't a new best, and a run that took over the Yard's route never counts, even after an edit, a rewind or a restart.
 - The simulator has the job as it was signed. A run starts with the whole plan that the real job ended with, and its own plan is dropped when it's left. Taking over a route that has already delivered opens on the run's result.

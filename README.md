@@ -12,6 +12,18 @@ It needs a terminal of at least 80 by 24 with a font that has Braille, and looks
 
 If `career.json` there is emptied or deleted while you play, it's written again within two seconds. If something else changes it, as when you restore a backup, it's left alone, and that counts as a failed save: play goes on with a warning, and when you quit, your career is printed and the game exits with 1. Saving resumes if you delete that file or move it away. A change in the very instant of a save may be missed and overwritten, so quit before you restore a backup.
 
+## Limits
+
+Only an edited save gets near these.
+
+| What | At most |
+|-|-|
+| The clock | 1,000,000,000,000 minutes, which is on day 694,444,445 |
+| Cash, and debt | 1,000,000,000,000,000 cr each |
+| Deliveries | 1,000,000,000,000 |
+
+You can't wait a day if that would pass a limit, or sign for a job that could, and the board says which limit it is. A save that's past a limit, or has signed for such a job, is refused as unreadable and left alone.
+
 ## A first job
 
 Press `?` for all the keys and a page of lessons. The line under the map says what to try next. In a new career with `--seed 1`:
@@ -63,6 +75,7 @@ The proofs don't rule out the game stopping on an error, such as an overflow, wh
 - **The bonus is as foretold.** A flyby counts once the tug has been in the moon's sphere, unless it has crashed. If the forecast has the flyby as made or planned, flying that plan to delivery in a real job pays the bonus. If it has it as missed, that pays none.
 - **The logbook and the simulator cost nothing.** Nothing that you do on their screens changes your cash, debt, calendar, deliveries or tug, and neither is open during a real job. A run is of the very job that you signed, and starts with the plan that it ended with or with the Yard's. That you go back to the same board is only tested.
 - **A settled job is logged once, as it was booked.** Settling adds one entry, with that job's ending, total, fuel and plan, and drops only the oldest of a full logbook. After that only its best changes, and never for the worse. A run sets a best just when it has delivered, with any flyby, on less fuel, and didn't take over the Yard's route. The figure for the fuel that the Yard's route burns is only tested.
+- **A signed job always fits the books.** However it ends, booking it can't take your clock, cash, debt or deliveries past a limit, even if the job came from a save. Every wait is checked against the limits, and passes none. That the board refuses such a step in plain words, refuses no other, and still opens near the calendar's end is only tested.
 - **A career reads back exactly as it was saved,** with its logbook and any run, if the same version of the game saved it. The game starts with the career that it has read. It saves nothing until it has taken a lock, and has read the file or found it missing. That the lock keeps a second game out is only tested.
 - **A save replaces only what's the game's own.** It has just read the file, and found it missing, empty, or with the bytes that the game has on record as its own. It succeeds only if it has written the career there, or has just found it there. Keeping that record, noticing a change while a save is under way, saving or printing at the end, and the file's surviving a power cut are only tested.
 

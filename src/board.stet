@@ -91,7 +91,7 @@ fn Sketch.orbit(self, start: Time, edit rng: Rng) -> Orbit {
     radius: draw(edit rng, @radius),
     eccentricity: draw(edit rng, @eccentricity),
     low_angle: rng.below(360),
-    low_time: start + rng.below(10_000),
+    low_time: Time.of(start + rng.below(10_000)) else fail NoRoute {},
   }
 }
 

@@ -3,10 +3,10 @@ part practice
 
 import json { Json }
 import ./board { Board }
-import ./contract { Contract, Credits }
+import ./contract { Contract, Credits, max_credits }
 import ./flight { Flight, Plan }
 import ./logbook { Entry, Logbook, Run, max_entries, newest }
-import ./sky { Time, minutes_per_day }
+import ./sky { Time, max_time, minutes_per_day }
 import ./tug { Tug }
 
 pub const loan = 60_000
@@ -21,7 +21,8 @@ const interest_days = 500
 pub const rescue_fee = 500
 pub const repair_fee = 2500
 
-type Count = Int where 0 <= it <= 1_000_000_000_000
+const max_deliveries = 1_000_000_000_000
+type Count = Int where 0 <= it <= max_deliveries
 
 // Where a career stands between jobs.
 pub data Books {
@@ -54,6 +55,29 @@ fn Books.add(edit self, amount: Int) {
 
   balance = @cash + amount
   (@cash, @debt) = (max(balance, 0), @debt + max(-balance, 0))
+}
+
+pub table Limit | title: Str {
+  calendar      | "the calendar"
+  cash          | "your cash"
+  debt          | "your debt"
+  deliveries    | "your deliveries"
+}
+
+// The limit that these minutes would pass, with their interest and this bill.
+fn Books.limit_on_spending(self, minutes: Size, bill: Size) -> Limit? {
+  if @clock + minutes > max_time { return :calendar }
+  if bill + @interest(minutes) - @worth() > max_credits { :debt } else { none }
+}
+
+pub fn Books.limit_on_waiting(self) -> Limit? { @limit_on_spending(minutes_per_day, 0) }
+
+// The limit that this job could pass, at its best or its worst. It's refused before it's signed,
+// since afterward it has to be settled.
+pub fn Books.limit_on_signing(self, contract: Contract) -> Limit? {
+  if @deliveries == max_deliveries { return :deliveries }
+  if @cash + contract.pay.fee + contract.pay.bonus > max_credits { return :cash }
+  @limit_on_spending(contract.job.deadline, contract.job.fuel * credits_per_kg + repair_fee)
 }
 
 // A contract that the player has signed, and their flight of it.
@@ -139,6 +163,9 @@ pub type Career {
       and current.contract.job.start == @books.clock
   }
 
+  // There's room in the books to settle it.
+  claim if @mission is some(current) { @books.limit_on_signing(current.contract) is none }
+
   // The simulator flies a logged job just as it was signed, and never during a real one.
   claim if @run is some(current) { current.belongs_to(@logbook) and @mission is none }
 
@@ -175,7 +202,10 @@ pub fn Career.new(books: Books, logbook: Logbook = [], run: Run? = none) -> Care
 
 pub fn Career.board(self) -> Board {
   claim every offer in result.offers {
-    @can_sign(offer.contract) or @mission is not none or @run is not none
+    @can_sign(offer.contract)
+      or @mission is not none
+      or @run is not none
+      or @books.limit_on_signing(offer.contract) is not none
   }
 
   board.post(@books.seed, @books.clock, @books.deliveries, @books.tug)
@@ -186,6 +216,7 @@ pub fn Career.can_sign(self, contract: Contract) -> Bool {
     and @run is none
     and contract.job.tug == @books.tug
     and contract.job.start == @books.clock
+    and @books.limit_on_signing(contract) is none
 }
 
 pub fn Career.sign(edit self, contract: Contract) {
@@ -292,6 +323,9 @@ pub fn Career.settle(edit self) {
 
 // Books the mission, and returns its statement's total.
 fn Books.close(edit self, ended: Mission) -> Int {
+  proved require identical(ended.flight.job, ended.contract.job)
+  proved require @limit_on_signing(ended.contract) is none
+
   // However a job ends, no number passes its limit.
   claim never panics
 
@@ -306,7 +340,7 @@ fn Books.close(edit self, ended: Mission) -> Int {
 
 // Lets a day go by, which brings other offers.
 pub fn Career.wait_a_day(edit self) {
-  require @mission is none
+  require @mission is none, @books.limit_on_waiting() is none
 
   claim never panics
   claim @books.worth() == old @books.worth() - (old @books).daily_interest()

@@ -4,8 +4,9 @@ import ./flight { Flight, Plan }
 import ./job { Job }
 import ./tug { Mass }
 
-// The range only keeps a damaged save from overflowing a sum.
-pub type Credits = Int where 0 <= it <= 1_000_000_000_000_000
+// Only an edited save gets near this.
+pub const max_credits = 1_000_000_000_000_000
+pub type Credits = Int where 0 <= it <= max_credits
 
 // `bonus` is for the job's flyby.
 pub data Pay { fee: Credits, bonus: Credits = 0 }

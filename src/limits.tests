@@ -43,14 +43,14 @@ test "a day is waited, unless that would pass a limit" {
   expect playing.restarted().app.career == playing.app.career
 }
 
-// Osprey 3 pays 3,050 cr. It can cost 1,020 cr of fuel, 2,500 of repairs and 290 of interest.
+// Osprey 3 pays 2,900 cr. It can cost 1,020 cr of fuel, 2,500 of repairs and 290 of interest.
 test "a job isn't signed if settling it could pass a limit" {
   (books, limit) = each(
     (Books { seed: 1, clock: last_minute - 2000 }, "the calendar"),
     (Books { seed: 1, cash: 0, debt: most_credits }, "your debt"),
     (Books { seed: 1, cash: 3809, debt: most_credits }, "your debt"),
     (Books { seed: 1, cash: most_credits }, "your cash"),
-    (Books { seed: 1, cash: most_credits - 3049 }, "your cash"),
+    (Books { seed: 1, cash: most_credits - 2899 }, "your cash"),
     (Books { seed: 1, deliveries: most_deliveries }, "your deliveries"),
   )
   var playing = opened(books)
@@ -62,7 +62,7 @@ test "a job that only just has room can be given up or delivered" {
   books = each(
     Books { seed: 1, clock: last_minute - 10_000 },
     Books { seed: 1, cash: 3810, debt: most_credits },
-    Books { seed: 1, cash: most_credits - 3050 },
+    Books { seed: 1, cash: most_credits - 2900 },
     Books { seed: 1, deliveries: most_deliveries - 1 },
   )
   var playing = opened(books)
@@ -76,7 +76,7 @@ test "a job that only just has room can be given up or delivered" {
 
 test "the calendar's last minute has no jobs, and says why" {
   var playing = opened(Books { seed: 1, clock: last_minute })
-  expect playing.press("\ry").contains("There are no jobs, and the calendar ends today.")
+  expect playing.press("\ry").contains("There are no jobs. The calendar ends today.")
 }
 
 test "a save whose job was signed with no room to settle it is refused" {

@@ -1,7 +1,7 @@
 // The screen between jobs: the board of contracts, the parts shop and the loan.
 import extra/term_ui as ui
 import ./board { Board, Offer }
-import ./career { Books, Career, Part, credits_per_kg, rescue_fee }
+import ./career { Books, Career, Limit, Part, credits_per_kg, rescue_fee }
 import ./chart
 import ./contract { Contract, Credits, Pay }
 import ./show { caution, faint, good, heading }
@@ -66,6 +66,8 @@ pub fn Office.run(edit self, edit career: Career) -> Offer? {
     ui.column(width: :fixed(46), () => {
       if offers.get(@selected) is some(offer) {
         details(offer.contract)
+      } else if books.limit_on_waiting() == :calendar {
+        ui.text("There are no jobs. The calendar ends today.")
       } else {
         ui.text("No route was found today. Press n and then y to wait a day.")
       }
@@ -91,14 +93,30 @@ pub fn Office.run(edit self, edit career: Career) -> Offer? {
     ("q", "quit"),
   ])
 
-  if ui.is_pressed(:enter) { return try offers.get(@selected) }
+  if ui.is_pressed(:enter) {
+    offer = try offers.get(@selected)
+    limit = books.limit_on_signing(offer.contract) else return offer
+    @refuse("sign", limit)
+  }
+
   if widgets.is_typed("e") { @buy(edit career, :engine) }
   if widgets.is_typed("t") { @buy(edit career, :tank) }
   if widgets.is_typed("p") { @repay(edit career, installment) }
   if widgets.is_typed("P") { @repay(edit career, books.cash) }
-  if widgets.is_typed("n") { @is_asking_to_wait = true }
+  if widgets.is_typed("n") {
+    if books.limit_on_waiting() is some(limit) {
+      @refuse("wait", limit)
+    } else {
+      @is_asking_to_wait = true
+    }
+  }
+
   if @is_asking_to_wait { @ask_about_waiting(edit career) }
   none
+}
+
+fn Office.refuse(edit self, step: Str, limit: Limit) {
+  @notice = "You can't {step}: {limit.title} could go past the game's limit."
 }
 
 fn Office.ask_about_waiting(edit self, edit career: Career) {

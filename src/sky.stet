@@ -55,8 +55,9 @@ pub fn Body.motion_at(self, time: Int) -> Motion {
   }
 }
 
-// The career's clock. The range only keeps a damaged save from overflowing it.
-pub type Time = Int where 0 <= it <= 1_000_000_000_000
+// The career's clock. Only an edited save gets near its end.
+pub const max_time = 1_000_000_000_000
+pub type Time = Int where 0 <= it <= max_time
 
 pub type Radius = Int where 1 <= it <= 1_000_000
 pub type Eccentricity = Int where 0 <= it <= 50  // in percent
