@@ -7,6 +7,7 @@ import os
 import pty
 import re
 import select
+import stat
 import struct
 import subprocess
 import termios
@@ -70,14 +71,14 @@ class Game:
         os.write(self.keyboard, keys.encode())
         return self.wait_for(text)
 
-    def quit(self):
+    def quit(self, exit_code=0):
         os.write(self.keyboard, b"q")
         try:
             while os.read(self.keyboard, 65536):
                 pass
         except OSError:
             pass  # On Linux, this is how a read says that the program has closed the terminal.
-        assert self.program.wait() == 0
+        assert self.program.wait() == exit_code
 
 
 def miss(screen):
@@ -133,6 +134,23 @@ def close_the_window():
     game.program.wait(30)
     with open("closed/career.json") as file:
         assert json.load(file)["books"]["debt"] == 59000
+
+
+def put_a_pipe_in_place_of_the_file():
+    game = Game("piped", "--seed", "1")
+    game.wait_for("Above the Yard")
+    while not os.path.exists("piped/career.json"):  # That leaves a second until the next save.
+        assert game.program.poll() is None
+        time.sleep(0.01)
+
+    os.mkfifo("pipe")
+    os.replace("pipe", "piped/career.json")
+    try:
+        game.wait_for("something else changed the file")
+        game.quit(exit_code=1)
+    finally:
+        game.program.kill()
+    assert stat.S_ISFIFO(os.stat("piped/career.json").st_mode)
 
 
 def write_a_late_career(folder):
@@ -220,6 +238,7 @@ def fly_with_a_full_logbook():
 
 do_a_first_job()
 close_the_window()
+put_a_pipe_in_place_of_the_file()
 hold_n_on_a_late_board()
 watch_the_longest_job_on_a_large_screen()
 fly_with_a_full_logbook()
