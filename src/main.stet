@@ -92,6 +92,9 @@ fn CareerFile.load(edit self) -> Career? {
 
 // Reads the file, and fails if it holds anything that isn't this game's.
 fn CareerFile.look(edit self) -> Snapshot {
+  // Reading a pipe would freeze the game.
+  if io.stat(@path) is some(found) and found.kind != :file { fail ChangedByAnother {} }
+
   seen = file_changes.snapshot(
     @path,
     max(@own.size, @attempted?.size else 0),
