@@ -17,8 +17,8 @@ const keys = """
   m      match the target's speed     g        give up, and see a route
   o      make the orbit a circle      q        save and quit
   x u    remove the burn, or undo     Backspace  rewind, in the simulator
-
   Space and j ask before you fly toward a crash, or run into the deadline.
+
   The map shows the sky as it will be at the cursor's time.
   ▲ the tug now    △ the cursor    ◆ a burn    X a crash    ⌂ the Yard
   ■ a derelict     × the closest approach      ○ the target at that time
