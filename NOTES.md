@@ -34,10 +34,10 @@ None.
 - `j` asks just as Space does, even if the cursor is short of the end. `y` then makes the jump, and `n` or Esc leaves the tug and the cursor where they were.
 - A jump stops short of the cursor only for the stop an hour before a crash or the deadline. It says so, and leaves the cursor where it was.
 - While time runs, `j` only says to move the cursor ahead, and time runs on.
-- Undo goes back only as far as when time last ran or jumped, or the program or the simulator's run started. A rewind isn't undone, and doesn't stop earlier edits from being undone.
+- Undo takes back a whole run of nudges to one burn, and there's no redo. It goes back only as far as when time last ran or jumped, or the program or the simulator's run started. A rewind isn't undone, and doesn't stop earlier edits from being undone.
 - The board has the five hardest kinds of job that the player has the deliveries and the tug for, leaving out any that no route was found for that day. It changes when the calendar does, and a new part only changes its budgets and what's in reach.
 - A slingshot job needs two routes: one that earns the bonus, and one that never enters that moon's sphere. If either isn't found, it's left off that day's board.
-- After a purchase, the same job stays selected if it's still on the board. Otherwise the first is.
+- Buying doesn't ask, even if it pushes easier jobs off the board, and a part can't be sold. After a purchase, the same job stays selected if it's still on the board. Otherwise the first is.
 - Enter on the board asks first, giving the kind of job, its derelicts, its pay and what giving up costs. `n` or Esc goes back with nothing changed, and the board's keys do nothing meanwhile.
 - `n` on the board asks first in the same way, giving the day's interest and saying that these jobs will go. `y` waits one day.
 - A budget is 12% to 40% more than the found route needs, and a job is out of reach if that doesn't fit the tank. A deadline is half as long again as the route, plus 12 hours. With two routes, the budget is from the one that needs more fuel, and the deadline from the one that takes longer.
@@ -50,9 +50,10 @@ None.
 - A job could pass a limit if its whole pay would, or one more delivery, or the time to its deadline, or a bill for all of its fuel, a crash and that time's interest. It stays on the board, but Enter refuses it without asking, as `n` does a wait that would pass one. The board thins out in the calendar's last week.
 - The logbook keeps the newest 50 jobs, and opens on the newest. An older save starts with none, and its job in progress is logged when it's settled.
 - A best is the least fuel burned in a delivery, real or simulated, that made any flyby. A tie isn't a new best, and a run that took over the Yard's route never counts, even after an edit, a rewind or a restart.
-- The simulator has the job as it was signed. A run starts with the whole plan that the real job ended with, and its own plan is dropped when it's left. Taking over a route that has already delivered opens on the run's result.
+- The simulator has the job as it was signed. A run starts with the whole plan that the real job ended with, and its own plan is dropped when it's left, even if it set a best. Taking over a route that has already delivered opens on the run's result.
 - Backspace goes back to the last burn that has fired, even an empty one, or else to 0h00. In a real job's cockpit it only says that it can't, and time runs on.
 - A career that's left in the simulator opens there, even on a run's result. One that's left elsewhere in the logbook opens on the board.
 - `q` saves and quits from anywhere, even the help or a question, which it leaves unanswered.
 - The career is saved every second and at the end. A missing or empty file is written again, even if the career hasn't changed, but a missing folder isn't made again. If a save fails there's a warning, and at the end the career is printed instead. Only one game can have a folder open, but a copy that's put in its place is another folder.
-- A save fails if the file isn't empty, and holds anything but the bytes that this game last loaded or wrote, or if it can't be read. Saving resumes once it's deleted or emptied, or has those bytes again. A file that's empty when the game starts is refused as unreadable.
+- A save fails if the file isn't empty, and holds anything but the bytes that this game last loaded or wrote, or if it isn't a plain file or can't be read. Saving resumes once it's deleted or emptied, or has those bytes again. A file that's empty when the game starts is refused as unreadable.
+- The career's folder may be a link, but a `career.json` that links to another folder is refused at the start.

@@ -81,4 +81,4 @@ The proofs don't rule out the game stopping on an error, such as an overflow, wh
 
 ## What's only tested
 
-Gravity is compared with Kepler's exact orbits and the textbook's transfers, and spotting an impact with a model that takes far smaller steps. The screens are tested with chosen and random keys, a jump is compared with running time to the same minute, and the map's dots are compared with the path. Saving is tested on a simulated machine, with signals, and with kills, power cuts and a failing disk in the middle of a save, and a save that succeeds has to be on the disk whatever failed before it. Its file is emptied, deleted and overwritten at random between saves. Two careers that earlier versions saved in mid-job have to fly as they did then. `test/career.py` plays a job on the built program, going only by its screen, closes the window on another game, and opens a full logbook of long jobs within three seconds, to fly its last entry.
+Gravity is compared with Kepler's exact orbits and the textbook's transfers, and spotting an impact with a model that takes far smaller steps. The screens are tested with chosen and random keys, a jump is compared with running time to the same minute, and the map's dots are compared with the path. Saving is tested on a simulated machine, with signals, and with kills, power cuts and a failing disk in the middle of a save, and a save that succeeds has to be on the disk whatever failed before it. Its file is emptied, deleted and overwritten at random between saves. Careers near their limits are drawn and played. Two careers that earlier versions saved in mid-job have to fly as they did then. `test/career.py` plays a job on the built program, going only by its screen, closes the window on another game, holds `n` on a late board, and opens a full logbook of long jobs within three seconds, to fly its last entry.
