@@ -2,17 +2,14 @@ import sim
 import ./career { Books }
 import ./craft { Burn }
 import ./flight { Plan }
-import ./games { Game, dialog_on, game, game_with_plan }
+import ./games { Game, game, game_with_plan }
+import ./keyboard { backspace, down, escape, home, right, up }
 import ./samples {
   crashing_plan, sample_career, sample_route, sexton_career, sexton_direct, sexton_slingshot,
 }
 import ./save
+import ./screens { amounts_on, dialog_on }
 import ./tug { Tug }
-
-// The rows of a debrief that end in an amount, with single spaces.
-fn amounts(screen: Str) -> List<Text> {
-  screen.lines().map(row => row.words().list().join(" ")).filter(row => row.ends_with(" cr"))
-}
 
 // What the cockpit says of the flyby.
 fn flyby_on(screen: Str) -> List<Str> {
@@ -23,7 +20,7 @@ fn flyby_on(screen: Str) -> List<Str> {
 
 test "signing asks first, and leads to the cockpit" {
   var playing = game(Career.new(Books { seed: 1 }))
-  asking = playing.press("\x1b[B\r")
+  asking = playing.press("{down}\r")
   expect dialog_on(asking) == [
     "Below the Yard",
     "Ferry 3 1,900 kg, Ondra 2,309 km",
@@ -32,7 +29,7 @@ test "signing asks first, and leads to the cockpit" {
     "interest.",
     "y sign n back to the board",
   ]
-  expect playing.press("\x1b[Aep") == asking
+  expect playing.press("{up}ep") == asking
   expect playing.press("y").contains("due in")
   expect playing.app.career.mission?.contract
     == Career.new(Books { seed: 1 }).board().offers[1].contract
@@ -45,7 +42,7 @@ test "the question gives all of a job's derelicts and its bonus, and y signs for
   at_the_board = App.new(career)
   for row, offer in career.board().offers {
     var playing = Game { app: at_the_board, session: ui.Session.new((80, 24)) }
-    question = dialog_on(playing.press("\x1b[B".repeat(row) + "\r")).join("\n")
+    question = dialog_on(playing.press(down.repeat(row) + "\r")).join("\n")
     (job, pay) = (offer.contract.job, offer.contract.pay)
     expect question.starts_with(offer.kind.title) and not question.contains("…")
     expect job.derelicts.all(derelict => question.contains(derelict.name))
@@ -59,11 +56,10 @@ test "the question gives all of a job's derelicts and its bonus, and y signs for
 test "the board's keys do nothing behind the question, and n or Esc goes back to it unchanged" {
   career = Career.new(Books { seed: 1, cash: 20_000 })
   var playing = game(career)
-  board = playing.press("\x1b[B")
+  board = playing.press(down)
   asking = playing.press("\r")
-  expect playing.press(each("\r", "\x1b[A", "\x1b[H", "\t\x1b[A", "e", "t", "p", "P", "?"))
-    == asking
-  expect playing.press(each("n", "\x1b")) == board and playing.app.career == career
+  expect playing.press(each("\r", up, home, "\t{up}", "e", "t", "p", "P", "?")) == asking
+  expect playing.press(each("n", escape)) == board and playing.app.career == career
   expect playing.press("\r") == asking
 }
 
@@ -73,7 +69,7 @@ test "one n too many after declining a job only asks, and y then waits one day" 
   expect asking.contains("day 1") and asking.contains("cash 1,000 cr")
   expect dialog_on(asking)
     == ["A day costs 120 cr in interest.", "These jobs will go.", "y wait n back to the board"]
-  expect playing.press("\x1b").contains("Osprey 3")
+  expect playing.press(escape).contains("Osprey 3")
 
   later = playing.press("ny")
   expect later.contains("day 2") and later.contains("cash 880 cr") and later.contains("Kestrel 2")
@@ -83,18 +79,17 @@ test "one n too many after declining a job only asks, and y then waits one day" 
 test "the board's keys do nothing behind the question about waiting, and n or Esc changes nothing" {
   career = Career.new(Books { seed: 1, cash: 20_000 })
   var playing = game(career)
-  board = playing.press("\x1b[B")
+  board = playing.press(down)
   asking = playing.press("n")
-  expect playing.press(each("\r", "\x1b[A", "\x1b[H", "\t\x1b[A", "e", "t", "p", "P", "l", "?"))
-    == asking
-  expect playing.press(each("n", "\x1b")) == board and playing.app.career == career
+  expect playing.press(each("\r", up, home, "\t{up}", "e", "t", "p", "P", "l", "?")) == asking
+  expect playing.press(each("n", escape)) == board and playing.app.career == career
   expect playing.selection().starts_with("Below the Yard")
 }
 
 test "a job is planned by keys, flown, and paid once" {
   var playing = game(sample_career())
   _ = playing.press("w".repeat(17) + ".cm]")
-  expect playing.press("\x1b[C\x1b[C" + "s".repeat(14) + "2ss1ss").contains("TARGET the Yard")
+  expect playing.press("{right}{right}" + "s".repeat(14) + "2ss1ss").contains("TARGET the Yard")
   expect playing.press("cm").contains("This plan delivers")
   expect playing.fly(">>> ").contains("Delivered in")
   expect playing.app.career.books.cash == 1000
@@ -122,7 +117,7 @@ test "Backspace in a real job only says that it can't rewind" {
   career.fly(500)
   var playing = game(career)
   is_running = playing.press(each("", " ")).contains("▶")
-  screen = playing.press("\x7f")
+  screen = playing.press(backspace)
   expect screen.contains("Only the simulator can rewind.") and playing.app.career == career
   expect screen.contains("▶") == is_running
   expect not playing.press("z").contains("rewind")
@@ -148,7 +143,7 @@ test "giving up in mid-flight books what the debrief shows, at the minute that i
   playing.session.advance(1s)
   debrief = playing.press("y")
   expect debrief.contains("You gave up at 2h00")
-  expect amounts(debrief) == [
+  expect amounts_on(debrief) == [
     "Fuel burned -318 cr",
     "Rescue and repairs -500 cr",
     "Interest on the loan -10 cr",
@@ -160,7 +155,7 @@ test "giving up in mid-flight books what the debrief shows, at the minute that i
 
 test "a delivery books what the debrief shows" {
   var playing = game_with_plan(sample_route())
-  expect amounts(playing.fly(">>> "))
+  expect amounts_on(playing.fly(">>> "))
     == ["Fee 3,000 cr", "Fuel burned -1,185 cr", "Interest on the loan -89 cr", "Total 1,726 cr"]
   expect playing.press("\r").contains("cash 2,726 cr")
 }
@@ -173,7 +168,7 @@ test "a flyby's bonus is on the debrief" {
   career.replan(offer.contract.route)
   career.fly(offer.contract.job.deadline)
   var playing = game(career)
-  expect amounts(playing.press("")).has("Flyby bonus 4,000 cr")
+  expect amounts_on(playing.press("")).has("Flyby bonus 4,000 cr")
 }
 
 test "a slingshot job can be flown straight out and straight home, for its fee and no bonus" {
@@ -187,7 +182,7 @@ test "a slingshot job can be flown straight out and straight home, for its fee a
   expect flyby_on(playing.press("")) == ["the plan misses the flyby"]
   expect playing.press("").contains("This plan delivers at 1d 9h10")
 
-  paid = amounts(playing.fly(">>> "))
+  paid = amounts_on(playing.fly(">>> "))
   expect paid.has("Fee 7,050 cr") and not paid.any(row => row.contains("bonus"))
 }
 
@@ -209,7 +204,7 @@ test "a flyby is planned, made from the first minute in the sphere, and paid" {
 
   // Looking ahead doesn't make it so.
   expect flyby_on(playing.press("]]]")) == [words]
-  expect amounts(playing.fly(">>> "))[..2] == ["Fee 7,050 cr", "Flyby bonus 4,000 cr"]
+  expect amounts_on(playing.fly(">>> "))[..2] == ["Fee 7,050 cr", "Flyby bonus 4,000 cr"]
 }
 
 test "what's said of the flyby follows each edit" {

@@ -3,15 +3,12 @@ import ./career { Books }
 import ./contract { Contract }
 import ./games { Game, game }
 import ./job { Derelict }
+import ./keyboard { backspace, down, escape, up }
 import ./logbook { Record }
 import ./samples { crashing_plan, sample_career, sample_route, settled_career }
 import ./save
 
 const mid_job: [u8] = embed "golden/mid_job.json"
-
-const up = "\x1b[A"
-const down = "\x1b[B"
-const escape = "\x1b"
 
 fn new_game() -> Game { game(Career.new(Books { seed: 1 })) }
 
@@ -165,7 +162,7 @@ test "whatever is pressed from the logbook on, only a best changes, and only by 
         _ = playing.press(">>> ")
         playing.beat(8)
       }
-      :rewind => _ = playing.press("\x7f")
+      :rewind => _ = playing.press(backspace)
       :resize(width, rows) => playing.session.resize((width % 100, rows % 30))
     }
 

@@ -1,4 +1,5 @@
 import ./craft { Burn }
+import ./keyboard { down, up }
 import ./samples { crashing_plan, sample_job, sample_route }
 
 type Rig { flight: Flight, cockpit: Cockpit, session: ui.Session }
@@ -128,5 +129,5 @@ test "undo doesn't reach back past when time last ran" {
 test "zooming changes the scale, and z puts it back" {
   var at = rig()
   before = at.press("")
-  expect at.press(each("+", "-", "v", "\x1b[A", "\x1b[B")) != before and at.press("z") == before
+  expect at.press(each("+", "-", "v", up, down)) != before and at.press("z") == before
 }

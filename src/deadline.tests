@@ -2,11 +2,12 @@
 import sim
 import ./career { Career }
 import ./flight { Plan }
-import ./games { dialog_on, game, job_or_run, osprey, total_on }
+import ./games { game, job_or_run, osprey }
+import ./keyboard { backspace, escape, right }
 import ./samples { crashing_plan, sample_career }
 import ./save
+import ./screens { amounts_on, dialog_on }
 
-const right = "\x1b[C"
 const question = "The job will be lost."
 
 test "a second j asks before the deadline passes, in a job and in the simulator" {
@@ -22,7 +23,7 @@ test "a second j asks before the deadline passes, in a job and in the simulator"
       "Fly it anyway?",
       "y fly n keep planning",
     ]
-    expect playing.press("jj  \r\x7f") == asking
+    expect playing.press("jj  \r{backspace}") == asking
     playing.beat(5)
 
     declined = playing.press("n")
@@ -31,7 +32,7 @@ test "a second j asks before the deadline passes, in a job and in the simulator"
 
     ended = playing.press("jy")
     expect ended.contains("The deadline passed at 2d 10h00") and ended.contains(ending)
-    if playing.app.career.run is none { expect total_on(ended) == "Total -790 cr" }
+    if playing.app.career.run is none { expect amounts_on(ended).last() == "Total -790 cr" }
     _ = playing.press("f")
   }
 }
@@ -52,7 +53,7 @@ test "n or Esc changes nothing, and a yes to the deadline holds only until time 
   _ = playing.fly(">>> ")
   (before, career) = (playing.press("<<<2" + right), playing.app.career)
   expect playing.press(each(" ", "j")).contains(question)
-  expect playing.press(each("n", "\x1b")) == before and playing.app.career == career
+  expect playing.press(each("n", escape)) == before and playing.app.career == career
 
   expect playing.press("jy").contains("paused (1 h/s)   now 2d 1h10")
   expect playing.press(right + "j").contains(question)
@@ -77,7 +78,7 @@ test "a plan that delivers in the last hour isn't asked about" {
   route = signed.mission?.contract.route else panic("it has a job")
   var playing = game(with_deadline(signed, each(1830, 1812), route, 1800))
   debrief = playing.fly(each(" ", "\t" + right + "j"))
-  expect debrief.contains("Delivered in 1d 6h12") and total_on(debrief) == "Total 1,986 cr"
+  expect debrief.contains("Delivered in 1d 6h12") and amounts_on(debrief).last() == "Total 1,986 cr"
 }
 
 test "a plan that crashes in the last hour is asked about once, as a crash" {
@@ -94,7 +95,7 @@ test "the help says that the deadline is asked about" {
 }
 
 // The keys that start, stop or answer for time, or move the cursor or the plan under it.
-const keys: List<Text> = [" ", "j", "y", "n", "\x1b", "]", right, "<", "w", "u", "g", "\x7f"]
+const keys: List<Text> = [" ", "j", "y", "n", escape, "]", right, "<", "w", "u", "g", backspace]
 
 test "whatever is pressed, no deadline passes unless y has been pressed to a question about it" (
   choices: List<u8>,

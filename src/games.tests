@@ -6,6 +6,7 @@ import ./career { Books, Career }
 import ./flight { Flight, Plan }
 import ./samples { sample_career, settled_career }
 import ./save
+import ./screens { rows_on }
 
 pub data Game { app: App, session: ui.Session }
 
@@ -50,10 +51,8 @@ fn Game.frame(edit self) -> Frame {
   @session.render((edit provider) => with ui.View = edit provider { @app.run() })
 }
 
-// The selected row of a list, with single spaces. The top bar is highlighted too, and is left out.
-pub fn Game.selection(edit self) -> Text {
-  ui.highlighted_text(@frame()).lines()[1..].join(" ").words().list().join(" ")
-}
+// The selected row of a list, squeezed. The top bar is highlighted too, and is left out.
+pub fn Game.selection(edit self) -> Text { rows_on(ui.highlighted_text(@frame()))[1..].join(" ") }
 
 pub fn Game.beat(edit self, beats: Int) {
   for _ in 0..beats {
@@ -75,12 +74,3 @@ pub fn Game.fly(edit self, keys: Str) -> Text {
 
 // The same game, after quitting and starting again.
 pub fn Game.restarted(self) -> Game { game(save.decode(save.encode(@app.career))) }
-
-// The rows of the open dialog, with single spaces.
-pub fn dialog_on(screen: Str) -> List<Text> {
-  screen.lines().filter_map(row => row.split_text("│").get(1)?.words().list().join(" "))
-}
-
-pub fn total_on(debrief: Str) -> Text? {
-  debrief.lines().first_where(row => row.contains("Total"))?.words().list().join(" ")
-}

@@ -3,19 +3,14 @@ import sim
 import ./career { Books }
 import ./craft { Burn }
 import ./flight { Plan }
-import ./games { dialog_on, game, game_with_plan, job_or_run, osprey, total_on }
+import ./games { game, game_with_plan, job_or_run, osprey }
+import ./keyboard { ahead, backspace, escape, right }
 import ./samples {
   crashing_plan, sample_route, settled_career, sexton_books, sexton_career, sexton_slingshot,
 }
+import ./screens { amounts_on, dialog_on }
 
-const right = "\x1b[C"
-const backspace = "\x7f"
 const move_it_ahead = "Move the cursor ahead first"
-
-// The keys that move the cursor on by this many minutes, if no burn is in the way.
-fn ahead(minutes: Int) -> Text {
-  "3{right.repeat(minutes / 60)}2{right.repeat(minutes % 60 / 10)}1{right.repeat(minutes % 10)}"
-}
 
 fn has_fuel(screen: Str, fuel: Str) -> Bool { screen.lines()[1].ends_with(" {fuel}") }
 
@@ -58,7 +53,7 @@ test "a jump to the delivery ends the job, and in the simulator it can set a bes
   var playing = osprey(four_burns())
   expect playing.press("\t\t\t\t" + right).contains("CURSOR 1d 6h12")
   debrief = playing.press("j")
-  expect debrief.contains("Delivered in 1d 6h12") and total_on(debrief) == "Total 1,986 cr"
+  expect debrief.contains("Delivered in 1d 6h12") and amounts_on(debrief).last() == "Total 1,986 cr"
   expect playing.press("j") == debrief
 
   _ = playing.press("\r")
@@ -88,7 +83,7 @@ test "a flyby that's jumped over is made, and paid" {
 
   debrief = playing.press("\t\t\t" + right + "j")
   expect debrief.contains("Delivered in 2d 3h38") and debrief.contains("4,000 cr")
-  expect total_on(debrief) == "Total 9,569 cr"
+  expect amounts_on(debrief).last() == "Total 9,569 cr"
 }
 
 test "a route that's being watched jumps too, and can be taken over from there" {
@@ -154,7 +149,7 @@ test "a jump toward a crash is asked about each time, and made at the yes" {
   before = playing.press(ahead(30))
   expect dialog_on(playing.press("j"))[..2] == ["This path hits Ondra in 2h38.", "Fly it anyway?"]
   playing.beat(5)
-  expect playing.press(each("n", "\x1b")) == before
+  expect playing.press(each("n", escape)) == before
   expect playing.press("jy").contains("paused (1 h/s)   now 0h30")
 
   expect playing.press(right + "j").contains("Fly it anyway?") and playing.flight().now == 30

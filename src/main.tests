@@ -5,6 +5,7 @@ import server/scenarios {
   HostProcess, becomes_true, main_host, power_loss, read_file, remove_file, run_command,
   set_disk_fault, start_command, wait, write_file,
 }
+import ./keyboard { ctrl_c }
 import ./samples
 
 const file = "game/career.json"
@@ -43,7 +44,7 @@ test "a flight carries on where it was left, however the program ends" with scen
     match each("quit", "interrupt", "terminate", "power") {
       "quit" => expect quit(game) == 0
       "interrupt" => {
-        game.type_text("\x03")
+        game.type_text(ctrl_c)
         expect game.wait_for_exit(3s) == 130
       }
       "terminate" => {

@@ -1,5 +1,7 @@
 import ./board { Kind }
+import ./keyboard { down }
 import ./samples { sexton_books }
+import ./screens { squeezed }
 import ./tug { Tug }
 
 type Visit { career: Career, office: Office, session: ui.Session, chosen: Contract? = none }
@@ -21,7 +23,7 @@ fn Visit.press(edit self, keys: Str) -> Text {
 
 test "the board lists the offers, and Enter chooses the selected one" {
   var at = visit(Books { seed: 1 })
-  screen = at.press("\x1b[B")
+  screen = at.press(down)
   second = at.office.board.offers[1].contract
   for part in ["Above the Yard", "Below the Yard", "owed 60,000 cr", second.job.derelicts[0].name] {
     expect screen.contains(part)
@@ -42,13 +44,13 @@ test "an offer's row gives the terms that it was certified on" {
     show.duration(offered.job.deadline),
     show.credits(offered.pay.fee),
   ]
-  expect row.words().list().join(" ").ends_with(terms[..].join(" "))
+  expect squeezed(row).ends_with(terms[..].join(" "))
 }
 
 test "the board says that a flyby is optional" {
   var at = visit(sexton_books)
-  expect at.press("\x1b[B\x1b[B").contains("Optional flyby of Pell: 4,000 cr bonus")
-  expect at.press("\x1b[B\x1b[B").contains("Optional flyby of Brume: 6,000 cr bonus")
+  expect at.press("{down}{down}").contains("Optional flyby of Pell: 4,000 cr bonus")
+  expect at.press("{down}{down}").contains("Optional flyby of Brume: 6,000 cr bonus")
 }
 
 test "a new part brings the jobs that were out of reach, certified for the new tug" {
@@ -77,7 +79,7 @@ test "a job stays selected when a new tank moves it, and the first is if it leav
   var at = visit(crowded)
   kind = each(Kind.pair, Kind.low_orbit)
   row = at.row_of(kind) else panic("it isn't offered")
-  _ = at.press("\x1b[B".repeat(row) + "t")
+  _ = at.press(down.repeat(row) + "t")
   expect at.row_of(kind) != row and (at.row_of(kind) is none) == (kind == :low_orbit)
   expect at.office.selected == (at.row_of(kind) else 0)
 }
@@ -86,7 +88,7 @@ test "whatever is done in the office, Enter gives the selected job if it's there
   set_time_limit(120s)
   var at = visit(crowded)
   row = each(1, 4)
-  _ = at.press("\x1b[B".repeat(row))
+  _ = at.press(down.repeat(row))
   wanted = at.office.board.offers[row].contract.job.derelicts
   at.session.send_event(
     each(at.session.active_events().filter(event => event is :key(:char(_), _)))

@@ -1,17 +1,15 @@
 import ./career { Books }
 import ./craft { Burn }
 import ./flight { Plan }
-import ./games { Game, dialog_on, game }
+import ./games { Game, game }
+import ./keyboard { ahead, backspace, ctrl_h, down, escape, keys_for }
 import ./samples {
   crashing_plan, sample_route, settled_career, sexton_books, sexton_direct, sexton_slingshot,
 }
+import ./screens { dialog_on, rows_on }
 
-const backspace = "\x7f"
-
-// The rows of a run's result between its top bar and its keys, with single spaces.
-fn result_on(screen: Str) -> List<Text> {
-  screen.lines()[1..23].map(row => row.words().list().join(" ")).filter(row => not row.is_empty())
-}
+// The rows of a run's result between its top bar and its keys.
+fn result_on(screen: Str) -> List<Text> { rows_on(screen.lines()[1..23].join("\n")) }
 
 test "a run opens paused at the start, with the whole plan that the job ended with" {
   var plan = crashing_plan()
@@ -64,20 +62,20 @@ test "leaving asks first, stops time, and drops the run with its edits" {
     == ["Leaving costs nothing. This run is dropped.", "y leave n keep flying"]
   playing.session.advance(1s)
   expect playing.press("w \r") == asking and asking.starts_with(" SIMULATOR")
-  expect not playing.press(each("n", "\x1b")).contains("Leaving") and playing.flight().plan.has(0)
+  expect not playing.press(each("n", escape)).contains("Leaving") and playing.flight().plan.has(0)
   expect playing.press("gy").contains("Logbook") and playing.app.career == before
 }
 
 test "a career that's left in the simulator opens there, and leads back to its entry" {
   var playing = game(settled_career(Map(), 0))
-  _ = playing.press("\rygy\rl\x1b[Bf")
+  _ = playing.press("\rygy\rl{down}f")
   left = playing.fly("www. ")
   expect left.contains("now 1h01")
 
   var again = playing.restarted()
   expect again.press("") == left and again.app.career == playing.app.career
   expect again.press("gy").contains("2 of 2") and again.selection().contains("Relay 7")
-  expect again.press("\x1b").contains("Above the Yard")
+  expect again.press(escape).contains("Above the Yard")
 }
 
 test "a career that's left on a new best opens there" {
@@ -99,7 +97,7 @@ test "a rewind stops time, and puts the cursor on the tug" {
   _ = playing.press("lf>>> ")
   playing.beat(4)
   expect playing.press(each("", "]]")).contains("now 9h36")
-  screen = playing.press(each(backspace, "\x08"))
+  screen = playing.press(each(backspace, ctrl_h))
   playing.beat(4)
   expect screen.contains("paused (2 days/s)   now 8h19") and screen.contains("CURSOR 8h19")
   expect playing.press("") == screen and playing.flight().plan == sample_route()
@@ -123,21 +121,11 @@ test "a yes to a crash doesn't outlast a rewind, and a question can't be rewound
   expect playing.press(backspace) == asking
 }
 
-// The keys that add this much, in steps of 10, 1 and 0.1 m/s or of 60, 10 and 1 minutes.
-fn steps(amount: Int, coarse: Int, more: Str, less: Str) -> Text {
-  (key, size) = (if amount < 0 { less } else { more }, amount.abs())
-  "3{key.repeat(size / coarse)}2{key.repeat(size % coarse / 10)}1{key.repeat(size % 10)}"
-}
-
 // Types these burns in, from a cursor at 0h00 on a path that has none.
 fn Game.type_plan(edit self, plan: Plan) {
   var cursor = 0
   for minute, burn in plan {
-    _ = @press(
-      steps(minute - cursor, 60, "\x1b[C", "\x1b[D")
-        + steps(burn.forward, 100, "w", "s")
-        + steps(burn.outward, 100, "d", "a")
-    )
+    _ = @press(ahead(minute - cursor) + keys_for(burn))
     cursor = minute
   }
 }
@@ -211,7 +199,7 @@ test "a plan that's typed in sets a best, which a rewind and an edit can only lo
   expect again.selection() == "{sexton_row} 1,213 kg"
   _ = again.press("f")
   expect again.flight().plan == sexton_direct()
-  board = again.press("gy\x1b")
+  board = again.press("gy{escape}")
   expect board.contains("day 2") and board.contains("cash 19,437 cr   owed 60,000 cr")
   expect again.app.career.books.deliveries == 7
 }
@@ -243,7 +231,7 @@ test "f on the debrief settles the job, and flies it again" {
 
   expect playing.press("ngy").contains("1 of 1") and playing.app.career == by_enter.app.career
   expect playing.selection() == "1 Osprey 3 crashed -3,180 cr 670 kg 763 kg none"
-  expect playing.press("\x1b").contains("cash 0 cr   owed 62,180 cr")
+  expect playing.press(escape).contains("cash 0 cr   owed 62,180 cr")
 }
 
 test "taking over the debrief's route settles the job, and never counts, even after a restart" {
@@ -271,7 +259,7 @@ test "taking over the debrief's route settles the job, and never counts, even af
 
 test "an older entry's route can be taken over at its very end, and the next run counts again" {
   var playing = game(settled_career(sample_route(), 0))
-  _ = playing.press("\rygy\rl\x1b[B")
+  _ = playing.press("\rygy\rl{down}")
   before = playing.app.career
   _ = playing.fly("r>>>")
   expect playing.press("f").contains("never counts")
