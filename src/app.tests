@@ -2,12 +2,12 @@ import sim
 import ./career { Books }
 import ./craft { Burn }
 import ./flight { Plan }
-import ./games { Game, game, game_with_plan }
+import ./games { game, game_with_plan, new_game }
 import ./keyboard { backspace, down, escape, home, right, up }
 import ./samples {
-  crashing_plan, sample_career, sample_route, sexton_career, sexton_direct, sexton_slingshot,
+  crashing_plan, first_slingshot_books, sample_career, sample_route, sexton_career, sexton_direct,
+  sexton_slingshot,
 }
-import ./save
 import ./screens { amounts_on, dialog_on }
 import ./tug { Tug }
 
@@ -19,7 +19,7 @@ fn flyby_on(screen: Str) -> List<Str> {
 }
 
 test "signing asks first, and leads to the cockpit" {
-  var playing = game(Career.new(Books { seed: 1 }))
+  var playing = new_game()
   asking = playing.press("{down}\r")
   expect dialog_on(asking) == [
     "Below the Yard",
@@ -39,9 +39,9 @@ test "the question gives all of a job's derelicts and its bonus, and y signs for
   set_time_limit(120s)
   career =
     Career.new(Books { seed: 1, deliveries: 8, tug: Tug { engine: :comet, tank: :reservoir } })
-  at_the_board = App.new(career)
+  at_the_board = game(career)
   for row, offer in career.board().offers {
-    var playing = Game { app: at_the_board, session: ui.Session.new((80, 24)) }
+    var playing = copy at_the_board
     question = dialog_on(playing.press(down.repeat(row) + "\r")).join("\n")
     (job, pay) = (offer.contract.job, offer.contract.pay)
     expect question.starts_with(offer.kind.title) and not question.contains("…")
@@ -64,7 +64,7 @@ test "the board's keys do nothing behind the question, and n or Esc goes back to
 }
 
 test "one n too many after declining a job only asks, and y then waits one day" {
-  var playing = game(Career.new(Books { seed: 1 }))
+  var playing = new_game()
   asking = playing.press("\rnn")
   expect asking.contains("day 1") and asking.contains("cash 1,000 cr")
   expect dialog_on(asking)
@@ -134,11 +134,7 @@ test "giving up asks first" {
 test "giving up in mid-flight books what the debrief shows, at the minute that it shows" {
   var playing = game_with_plan(sample_route())
   _ = playing.press("> ")
-  for _ in 0..10 {
-    playing.session.advance(50ms)
-    _ = playing.press("")
-  }
-
+  playing.beat(10)
   _ = playing.press("g")
   playing.session.advance(1s)
   debrief = playing.press("y")
@@ -161,12 +157,10 @@ test "a delivery books what the debrief shows" {
 }
 
 test "a flyby's bonus is on the debrief" {
-  var career = Career.new(Books { seed: 1, deliveries: 4, tug: Tug { tank: :cistern } })
-  offer = career.board().offers.first_where(each => each.kind == :pell_slingshot)
-    else panic("it isn't offered")
-  career.sign(offer.contract)
-  career.replan(offer.contract.route)
-  career.fly(offer.contract.job.deadline)
+  var career = sexton_career(first_slingshot_books)
+  signed = career.mission?.contract else panic("it has a job")
+  career.replan(signed.route)
+  career.fly(signed.job.deadline)
   var playing = game(career)
   expect amounts_on(playing.press("")).has("Flyby bonus 4,000 cr")
 }
@@ -198,7 +192,7 @@ test "a flyby is planned, made from the first minute in the sphere, and paid" {
     (3097, "the flyby has been made"),
   )
   career.fly(minute)
-  var playing = game(save.decode(save.encode(career)))
+  var playing = game(career).restarted()
   screen = playing.press("")
   expect flyby_on(screen) == [words] and screen.contains("This plan delivers at 2d 3h38")
 
@@ -240,15 +234,15 @@ test "a job with no flyby says nothing of one" {
 test "a flight that was left on its way to a crash is asked about again" {
   var playing = game_with_plan(crashing_plan())
   _ = playing.press(" y")
-  playing.session.advance(50ms)
+  playing.beat(1)
   expect playing.press("").contains("now 0h03")
 
-  var resumed = game(save.decode(save.encode(playing.app.career)))
+  var resumed = playing.restarted()
   expect resumed.fly(" ").contains("Fly it anyway?")
 }
 
 test "a job that's given up before the tug has left can't be tried again" {
-  var playing = game(Career.new(Books { seed: 1 }))
+  var playing = new_game()
   _ = playing.press("\ry")
   first = mission_of(playing.app.career).contract
   expect playing.press("gy\r\ry").contains("due in")
@@ -256,7 +250,7 @@ test "a job that's given up before the tug has left can't be tried again" {
 }
 
 test "Enter that's pressed too often on the debrief signs nothing" {
-  var playing = game(Career.new(Books { seed: 1 }))
+  var playing = new_game()
   asking = playing.press("\rygy\r\r\r\r\r")
   expect playing.app.career.mission is none and asking.contains("Sign for this job?")
   expect asking.count("Above the Yard") == 2  // on the board, and in the question
@@ -294,8 +288,7 @@ test "the Yard's route waits while the help is read" {
   var playing = game_with_plan(crashing_plan())
   expect playing.press("gyr").contains("▶")
   _ = playing.press("?")
-  playing.session.advance(1s)
-  _ = playing.press("")
+  playing.beat(1, 1s)
   expect playing.press("\r").contains("now 0h00")
 }
 
@@ -352,10 +345,7 @@ test "whatever is pressed, the past stands, no crash comes unasked, and the care
         for _ in 0..=times % 3 { playing.session.send_event(event) }
       }
       :jump(_) => _ = playing.press("j")
-      :beats(count) => for _ in 0..count % 6 {
-        playing.session.advance(200ms)
-        _ = playing.press("")
-      }
+      :beats(count) => playing.beat(count % 6, 200ms)
       :resize(columns, rows) => playing.session.resize((columns % 100, rows % 30))
     }
 
@@ -374,5 +364,5 @@ test "whatever is pressed, the past stands, no crash comes unasked, and the care
     }
   }
 
-  expect save.decode(save.encode(playing.app.career)) == playing.app.career
+  expect playing.restarted().app.career == playing.app.career
 }

@@ -1,7 +1,7 @@
 import sim
 import ./career { Books }
 import ./contract { Contract }
-import ./games { Game, game }
+import ./games { game, new_game }
 import ./job { Derelict }
 import ./keyboard { backspace, down, escape, up }
 import ./logbook { Record }
@@ -9,8 +9,6 @@ import ./samples { crashing_plan, sample_career, sample_route, settled_career }
 import ./save
 
 const mid_job: [u8] = embed "golden/mid_job.json"
-
-fn new_game() -> Game { game(Career.new(Books { seed: 1 })) }
 
 test "an empty logbook says so, and Esc goes back to the same job" {
   var playing = new_game()
@@ -184,5 +182,5 @@ test "whatever is pressed from the logbook on, only a best changes, and only by 
     if playing.session.focused_name() == "offers" { break }
   }
 
-  expect save.decode(save.encode(playing.app.career)) == playing.app.career
+  expect playing.restarted().app.career == playing.app.career
 }

@@ -1,8 +1,8 @@
 import ./craft { Burn }
 import ./logbook { Ending, Record }
 import ./samples {
-  crashing_plan, sample_career, sample_route, settled_career, sexton_career, sexton_direct,
-  sexton_slingshot,
+  crashing_plan, first_slingshot_books, sample_career, sample_route, settled_career, sexton_career,
+  sexton_direct, sexton_slingshot,
 }
 
 // Flies a plan for this long, and settles up.
@@ -54,12 +54,10 @@ test "a bill that cash can't cover joins the debt" {
 }
 
 test "a flyby's bonus is paid on delivery" {
-  var career = Career.new(Books { seed: 1, deliveries: 4, tug: Tug { tank: :cistern } })
-  offer = career.board().offers.first_where(each => each.kind == :pell_slingshot)
-    else panic("it isn't offered")
-  career.sign(offer.contract)
-  career.replan(offer.contract.route)
-  career.fly(offer.contract.demonstration().end() - 1)
+  var career = sexton_career(first_slingshot_books)
+  signed = career.mission?.contract else panic("it has a job")
+  career.replan(signed.route)
+  career.fly(signed.demonstration().end() - 1)
   expect career.mission.map(current => current.statement(career.books).bonus) == 0
   career.fly(1)
   expect career.mission.map(current => current.statement(career.books).bonus) == 4000

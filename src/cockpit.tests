@@ -1,106 +1,70 @@
 import ./craft { Burn }
+import ./games { game_with_plan }
 import ./keyboard { down, up }
-import ./samples { crashing_plan, sample_job, sample_route }
-
-type Rig { flight: Flight, cockpit: Cockpit, session: ui.Session }
-
-fn rig(plan: Plan = Map()) -> Rig {
-  flight = Flight.new(sample_job(), plan)
-  Rig { flight, cockpit: Cockpit.new(flight), session: ui.Session.new((80, 24)) }
-}
-
-fn show_rig(edit cockpit: Cockpit, edit flight: Flight) {
-  cockpit.draw(flight, "Test")
-  cockpit.draw_advice(flight)
-  cockpit.draw_planning_keys()
-  if (cockpit.watch(flight) else cockpit.plan(flight)) is some(request) {
-    match request {
-      :replan(plan) => flight.replan(plan)
-      :fly(minutes) => {
-        flight.fly(minutes)
-        cockpit.follow(flight)
-      }
-    }
-  }
-}
-
-// Returns the screen after these keys.
-fn Rig.press(edit self, keys: Str) -> Text {
-  @session.send_keys(keys)
-  @session
-    .render((edit provider) => with ui.View = edit provider {
-      show_rig(edit @cockpit, edit @flight)
-    })
-    .text()
-}
-
-fn Rig.wait(edit self, beats: Int) {
-  for _ in 0..beats {
-    @session.advance(50ms)
-    _ = @press("")
-  }
-}
+import ./samples { crashing_plan, sample_route }
 
 test "keys place and nudge a burn, by the chosen step" {
-  var at = rig()
-  screen = at.press("www.2sd..1a,")
-  expect at.flight.plan == Map.of_pairs([(79, Burn { forward: 290, outward: 9 })])
+  var playing = game_with_plan(Map())
+  screen = playing.press("www.2sd..1a,")
+  expect playing.flight().plan == Map.of_pairs([(79, Burn { forward: 290, outward: 9 })])
   expect screen.contains("fwd 29.0 out 0.9 m/s") and screen.contains("step: 0.1 m/s, 1 min")
-  expect at.press("x").contains("no burn here") and at.press("u").contains("fwd 29.0")
+  expect playing.press("x").contains("no burn here") and playing.press("u").contains("fwd 29.0")
 }
 
 test "a key that can't be obeyed says why, until the next key" {
-  var at = rig()
-  expect at.press("x").contains("There's no burn at the cursor")
-  expect not at.press("z").contains("There's no burn at the cursor")
+  var playing = game_with_plan(Map())
+  expect playing.press("x").contains("There's no burn at the cursor")
+  expect not playing.press("z").contains("There's no burn at the cursor")
 }
 
 test "Space runs time at the chosen speed, and stops it" {
-  var at = rig(sample_route())
-  expect at.press("> ").contains("▶ 4 h/s")
-  at.wait(10)
-  expect at.press(" ").contains("paused (4 h/s)   now 2h00")
-  at.wait(10)
-  expect at.flight.now == 120
+  var playing = game_with_plan(sample_route())
+  expect playing.press("> ").contains("▶ 4 h/s")
+  playing.beat(10)
+  expect playing.press(" ").contains("paused (4 h/s)   now 2h00")
+  playing.beat(10)
+  expect playing.flight().now == 120
 }
 
 test "an edit or a move of the cursor stops time" {
-  var at = rig(sample_route())
-  _ = at.press(" ")
-  at.wait(2)
-  expect at.press(each("w", "b", "]", "\t")).contains("paused")
+  var playing = game_with_plan(sample_route())
+  _ = playing.press(" ")
+  playing.beat(2)
+  expect playing.press(each("w", "b", "]", "\t")).contains("paused")
 }
 
 test "a crash is shown, and flown only after a yes" {
-  var at = rig(crashing_plan())
-  screen = at.press("")
+  var playing = game_with_plan(crashing_plan())
+  screen = playing.press("")
   expect screen.contains("X CRASH") and screen.contains("CRASH into Ondra at")
-  expect at.press("  ").contains("Fly it anyway?")
-  at.wait(5)
-  expect not at.press("n").contains("Fly it anyway?")
-  at.wait(5)
-  expect at.flight.now == 0
+  expect playing.press("  ").contains("Fly it anyway?")
+  playing.beat(5)
+  expect not playing.press("n").contains("Fly it anyway?")
+  playing.beat(5)
+  expect playing.flight().now == 0
 
-  _ = at.press(" y")
-  at.wait(5)
-  expect at.flight.now == 15
+  _ = playing.press(" y")
+  playing.beat(5)
+  expect playing.flight().now == 15
 }
 
 test "an edit after a yes is asked about afresh, and the question gives the new crash" {
-  var at = rig(crashing_plan())
-  expect at.press(" ").contains("This path hits Ondra in 2h38.")
-  _ = at.press("y")
-  at.wait(5)
-  _ = at.press("s")
-  at.wait(5)
-  expect at.press(" ").contains("This path hits Ondra in {show.duration(at.flight.end() - 15)}.")
-  at.wait(5)
-  expect at.flight.now == 15 and at.flight.end() != 158
+  var playing = game_with_plan(crashing_plan())
+  expect playing.press(" ").contains("This path hits Ondra in 2h38.")
+  _ = playing.press("y")
+  playing.beat(5)
+  _ = playing.press("s")
+  playing.beat(5)
+  expect playing.press(" ")
+    .contains("This path hits Ondra in {show.duration(playing.flight().end() - 15)}.")
+  playing.beat(5)
+  expect playing.flight().now == 15 and playing.flight().end() != 158
 }
 
 test "the plan can't be changed behind the question" {
-  var at = rig(crashing_plan())
-  expect at.press(" wsadbmoxu.,\t").contains("Fly it anyway?") and at.flight.plan == crashing_plan()
+  var playing = game_with_plan(crashing_plan())
+  expect playing.press(" wsadbmoxu.,\t").contains("Fly it anyway?")
+    and playing.flight().plan == crashing_plan()
 }
 
 test "just the paths that crash are marked and asked about, however far off the crash is" (
@@ -108,26 +72,27 @@ test "just the paths that crash are marked and asked about, however far off the 
   forward: i16,
   outward: i16,
 ) {
-  var at =
-    rig(Map.of_pairs([(minute % 3000, Burn { forward: forward % 9000, outward: outward % 9000 })]))
-  is_doomed = at.flight.outcome().status == :crashed
-  screen = at.press("")
+  var playing = game_with_plan(Map.of_pairs([
+    (minute % 3000, Burn { forward: forward % 9000, outward: outward % 9000 }),
+  ]))
+  is_doomed = playing.flight().outcome().status == :crashed
+  screen = playing.press("")
 
   // on the map, the list and the advice
   expect screen.count("CRASH") == if is_doomed { 3 } else { 0 }
-  expect at.press(" ").contains("Fly it anyway?") == is_doomed
+  expect playing.press(" ").contains("Fly it anyway?") == is_doomed
 }
 
 test "undo doesn't reach back past when time last ran" {
-  var at = rig()
-  _ = at.press("w ")
-  at.wait(1)
-  expect at.press("u").contains("There's nothing to undo") and at.flight.now == 1
-  expect at.flight.plan == Map.of_pairs([(0, Burn { forward: 100 })])
+  var playing = game_with_plan(Map())
+  _ = playing.press("w ")
+  playing.beat(1)
+  expect playing.press("u").contains("There's nothing to undo") and playing.flight().now == 1
+  expect playing.flight().plan == Map.of_pairs([(0, Burn { forward: 100 })])
 }
 
 test "zooming changes the scale, and z puts it back" {
-  var at = rig()
-  before = at.press("")
-  expect at.press(each("+", "-", "v", up, down)) != before and at.press("z") == before
+  var playing = game_with_plan(Map())
+  before = playing.press("")
+  expect playing.press(each("+", "-", "v", up, down)) != before and playing.press("z") == before
 }

@@ -14,6 +14,8 @@ pub fn game(career: Career) -> Game {
   Game { app: App.new(career), session: ui.Session.new((80, 24)) }
 }
 
+pub fn new_game(books: Books = Books { seed: 1 }) -> Game { game(Career.new(books)) }
+
 pub fn game_with_plan(plan: Plan) -> Game {
   var career = sample_career()
   career.replan(plan)
@@ -54,9 +56,10 @@ fn Game.frame(edit self) -> Frame {
 // The selected row of a list, squeezed. The top bar is highlighted too, and is left out.
 pub fn Game.selection(edit self) -> Text { rows_on(ui.highlighted_text(@frame()))[1..].join(" ") }
 
-pub fn Game.beat(edit self, beats: Int) {
+// Lets real time go by, and draws the screen after each beat.
+pub fn Game.beat(edit self, beats: Int, length: Duration = 50ms) {
   for _ in 0..beats {
-    @session.advance(50ms)
+    @session.advance(length)
     _ = @frame()
   }
 }

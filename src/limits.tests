@@ -1,7 +1,7 @@
 // Careers whose numbers are at their limits, in the whole game.
 import sim
 import ./career { Books, Career }
-import ./games { Game, game }
+import ./games { Game, game, new_game }
 import ./samples { sample_career }
 import ./save
 
@@ -9,7 +9,7 @@ const last_minute = 1_000_000_000_000
 const most_credits = 1_000_000_000_000_000
 const most_deliveries = 1_000_000_000_000
 
-fn opened(books: Books) -> Game { game(Career.new(books)).restarted() }
+fn opened(books: Books) -> Game { new_game(books).restarted() }
 
 // Flies the Yard's route for the job that has been signed, up to its debrief.
 fn Game.delivered(self) -> Game {

@@ -55,7 +55,10 @@ pub const sexton_books = Books {
   tug: Tug { engine: :lancet, tank: :cistern },
 }
 
-// That career, when it has just signed for Sexton 6.
+// This one has only just earned that job, and still has its first engine.
+pub const first_slingshot_books = Books { seed: 1, deliveries: 4, tug: Tug { tank: :cistern } }
+
+// Such a career, when it has just signed for Sexton 6.
 pub fn sexton_career(books: Books = sexton_books) -> Career {
   var career = Career.new(books)
   offer = career.board().offers.first_where(each => each.kind == Kind.pell_slingshot)

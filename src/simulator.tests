@@ -1,7 +1,7 @@
 import ./career { Books }
 import ./craft { Burn }
 import ./flight { Plan }
-import ./games { Game, game }
+import ./games { Game, game, new_game }
 import ./keyboard { ahead, backspace, ctrl_h, down, escape, keys_for }
 import ./samples {
   crashing_plan, sample_route, settled_career, sexton_books, sexton_direct, sexton_slingshot,
@@ -216,7 +216,7 @@ fn Game.crash(edit self) -> Text {
 }
 
 test "f on the debrief settles the job, and flies it again" {
-  var playing = game(Career.new(Books { seed: 1 }))
+  var playing = new_game()
   _ = playing.press("\ry3" + "s".repeat(40))
   debrief = playing.crash()
   expect debrief.contains("The tug hit Ondra at 1h51") and debrief.contains("f fly it again")
@@ -235,7 +235,7 @@ test "f on the debrief settles the job, and flies it again" {
 }
 
 test "taking over the debrief's route settles the job, and never counts, even after a restart" {
-  var playing = game(Career.new(Books { seed: 1 }))
+  var playing = new_game()
   expect playing.press("\rygyr").contains("f take over")
   playing.beat(20)
   opened = playing.press(each("f", " f", " ]f"))

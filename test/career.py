@@ -160,6 +160,11 @@ def write_a_late_career(folder):
         json.dump({"books": {"seed": 1, "deliveries": 20, "tug": tug}}, file)
 
 
+def sign_for_the_longest_job(game):
+    game.wait_for("Two around Tarn")
+    game.press(DOWN * 3 + "\ry")
+
+
 def hold_n_on_a_late_board():
     write_a_late_career("held")
     game = Game("held")
@@ -183,7 +188,7 @@ def watch_the_longest_job_on_a_large_screen():
     game = Game("veteran", columns=240, rows=70)
     game.wait_for("Two around Tarn")
     print(f"the hardest board took {time.monotonic() - started:.2f} s")
-    game.press(DOWN * 3 + "\ry")
+    sign_for_the_longest_job(game)
 
     started = time.monotonic()
     game.press("w" * 39)
@@ -200,21 +205,27 @@ def watch_the_longest_job_on_a_large_screen():
 
 
 def fly_with_a_full_logbook():
-    """Fills the logbook with copies of the longest job, which the last test has just given up."""
-    game = Game("veteran")
+    """Gives up the longest job, and fills the logbook with copies of it."""
+    write_a_late_career("logged")
+    game = Game("logged")
+    sign_for_the_longest_job(game)
+    game.press_until("gy", "You gave up")
+    game.quit()
+
+    game = Game("logged")
     game.wait_for("You gave up")
     game.press_until("f", "SIMULATOR")
     game.press_until("gy", "Logbook")
     game.quit()
-    with open("veteran/career.json") as file:
+    with open("logged/career.json") as file:
         career = json.load(file)
     [entry] = career["logbook"]
     career["logbook"] = [{**entry, "plan": entry["route"]}] * 50
-    with open("veteran/career.json", "w") as file:
+    with open("logged/career.json", "w") as file:
         json.dump(career, file)
 
     started = time.monotonic()
-    game = Game("veteran", rows=24)
+    game = Game("logged", rows=24)
     game.wait_for("Two around Tarn")
     took = time.monotonic() - started
     print(f"with a full logbook, the hardest board took {took:.2f} s")
@@ -225,12 +236,12 @@ def fly_with_a_full_logbook():
     game.press_until(">>> ", "That's a new best!")
     game.press_until("\x7f", "This plan delivers")
     game.quit()
-    with open("veteran/career.json") as file:
+    with open("logged/career.json") as file:
         saved = json.load(file)
     assert saved["books"] == career["books"] and saved["logbook"][:49] == career["logbook"][:49]
     assert saved["logbook"][49]["best"] == entry["record"]["route_fuel"], saved["logbook"][49]
 
-    game = Game("veteran", rows=24)
+    game = Game("logged", rows=24)
     game.wait_for("SIMULATOR")
     game.press_until("gy", "50 of 50")
     game.quit()
