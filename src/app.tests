@@ -2,7 +2,7 @@ import sim
 import ./career { Books }
 import ./craft { Burn }
 import ./flight { Plan }
-import ./games { game, game_with_plan, new_game }
+import ./games { game, game_with_plan, new_game, osprey }
 import ./keyboard { backspace, down, escape, home, right, up }
 import ./samples {
   crashing_plan, first_slingshot_books, sample_career, sample_route, sexton_career, sexton_direct,
@@ -99,6 +99,29 @@ test "a job is planned by keys, flown, and paid once" {
   expect paid.deliveries == 1 and 2600 < paid.cash < 2800
   _ = playing.press("\ry\r")
   expect playing.app.career.books == paid
+}
+
+test "the README's first job goes as it says" {
+  var playing = new_game()
+  _ = playing.press("\ry" + "w".repeat(11) + ".".repeat(9) + "cm]")
+  planned = playing.press("s".repeat(10) + ".".repeat(10) + "2..cm")
+  expect planned.contains("This plan delivers at 1d 5h45, with 205 kg to spare. Space flies it.")
+  expect amounts_on(playing.fly(">>> "))
+    == ["Fee 2,900 cr", "Fuel burned -815 cr", "Interest on the loan -149 cr", "Total 1,936 cr"]
+  board = playing.press("\r")
+  expect board.contains("Enter sign") and board.contains("cash 2,936 cr")
+}
+
+test "an empty tank is pointed out, and a bill that cash can't cover goes on the loan" {
+  var playing = osprey(Map())
+  stranded = playing.press("w".repeat(70) + right + "j")
+  expect stranded.contains("now 1h00")
+    and stranded.contains("The tank is empty. Press g to give up.")
+  debrief = playing.press("gy")
+  expect amounts_on(debrief).last() == "Total -1,525 cr"
+  expect debrief.contains("What your cash can't cover goes on the loan.")
+  expect playing.press("\r").contains("cash 0 cr   owed 60,525 cr")
+  expect playing.press("p").contains("You repay 0 cr.")
 }
 
 test "a crash and a missed deadline end the job" {

@@ -1,7 +1,9 @@
+import ./career { Books, Career }
 import ./craft { Burn }
-import ./games { game_with_plan }
-import ./keyboard { down, up }
+import ./games { game, game_with_plan, osprey }
+import ./keyboard { down, right, up }
 import ./samples { crashing_plan, sample_route }
+import ./tug { Tug }
 
 test "keys place and nudge a burn, by the chosen step" {
   var playing = game_with_plan(Map())
@@ -95,4 +97,39 @@ test "zooming changes the scale, and z puts it back" {
   var playing = game_with_plan(Map())
   before = playing.press("")
   expect playing.press(each("+", "-", "v", up, down)) != before and playing.press("z") == before
+}
+
+test "o makes the orbit a circle at its high point, and [ goes back as far as the tug" {
+  var playing = osprey(Map())
+  expect playing.press("w".repeat(11) + "]").contains("CURSOR 5h41")
+  circled = playing.press("o")
+  expect circled.contains("fwd 98.8 out 0.1 m/s") and circled.contains("orbit 6,173 to 6,174 km")
+  expect circled.contains("leaves 658 kg")
+  at_the_tug = playing.press("[")
+  expect at_the_tug.contains("CURSOR 0h00") and playing.press("[") == at_the_tug
+}
+
+test "no burn goes at the deadline, or slides onto another" {
+  var playing = osprey(Map())
+  expect playing.press("]").contains("The deadline is here. Move the cursor back to plan.")
+  expect playing.press("w").contains("The path ends here. Move the cursor back.")
+  expect playing.press("[b{right}b,").contains("Another burn is at that minute.")
+  expect playing.flight().burns_ahead() == [0, 60]
+}
+
+test "the advice leads to a moon, into orbit around it, and away again" {
+  var career =
+    Career.new(Books { seed: 1, deliveries: 2, tug: Tug { engine: :lancet, tank: :cistern } })
+  offer = career.board().offers
+      .first_where(each => each.contract.job.derelicts[0].name == "Ferry 5")
+    else panic("it isn't offered")
+  career.sign(offer.contract)
+  career.replan(Map.of_pairs([(567, Burn { forward: 2187 })]))
+  var playing = game(career)
+  expect playing.press("").contains("\nThe path passes 430 km above Pell.")
+  arrived = playing.press("]]")
+  expect arrived.contains("CURSOR 18h24") and arrived.contains("\nTo stay at Pell")
+  leaving = playing.press("]ot")
+  expect leaving.contains("CURSOR 22h04") and leaving.contains("\nTo leave Pell")
+  expect playing.press("t").contains("\nThis is Pell. Press t for another target.\n")
 }

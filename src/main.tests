@@ -159,6 +159,26 @@ test "with no folder named, the career is kept in the user's data folder" with s
   })
 }
 
+test "with no folder named and no home, it asks for a folder" with scenarios {
+  on_a_machine(() => {
+    result = run_command("", has_terminal: true)
+    expect result.exit_code == 2 and result.stderr.contains("name a folder for the career")
+  })
+}
+
+test "a seed is only for a new career" with scenarios {
+  on_a_machine(() => {
+    game = start_game()
+    press(game, "\ry", "due in")
+    before = screen(game)
+    expect quit(game) == 0
+
+    again = start_command("game --seed 2", has_terminal: true)
+    expect becomes_true(3s, () => screen(again) == before) and before.contains("Osprey 3")
+    expect quit(again) == 0 and save.decode(read_file(file) else "").books.seed == 1
+  })
+}
+
 test "a career that's cut short, impossible or from a later version is left alone" with scenarios {
   whole = save.encode(samples.sample_career())
   damaged = each(

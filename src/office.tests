@@ -100,6 +100,20 @@ test "the loan is repaid by the thousand, or with all the cash" {
   expect playing.press("P").contains("cash 10,000 cr   the tug is yours")
 }
 
+test "the best tug has nothing to buy, and once it's paid off a day costs nothing" {
+  tug = Tug { engine: :comet, tank: :reservoir }
+  var playing = new_game(Books { seed: 1, cash: 700, debt: 500, tug })
+  expect playing.press("e").contains("There's no better engine.")
+  expect playing.press("t").contains("There's no better tank.")
+  paid = playing.press("p")
+  expect paid.contains("The loan is paid off. The tug is yours!") and paid.contains("cash 200 cr")
+  later = playing.press("ny")
+  expect later.contains("day 2") and later.contains("cash 200 cr")
+
+  var again = playing.restarted()
+  expect again.press("").contains("You owe nobody anything. Deliveries so far: 0.")
+}
+
 test "waiting moves the calendar" {
   var playing = new_game()
   expect playing.press("ny").contains("day 2")
