@@ -1,15 +1,15 @@
 // The whole state of the program, and the moves between its screens.
 import extra/term_ui as ui
 import ./archive { Archive }
-import ./board { Offer }
 import ./career { Career, Mission, rescue_fee }
-import ./cockpit { Cockpit }
+import ./cockpit { Cockpit, WayOut }
 import ./debrief
 import ./help
 import ./logbook { newest }
 import ./office { Office }
+import ./question
 import ./replay { Replay }
-import ./show { caution }
+import ./show
 import ./throttle { Throttle }
 import ./widgets { is_backspace, is_typed }
 
@@ -22,9 +22,7 @@ type Screen =
   | debrief
   | replay(Replay)
 
-type Dialog = sign(Offer) | give_up | help(help.Page)
-
-pub type App { pub readonly career: Career, screen: Screen, dialog: Dialog? = none }
+pub type App { pub readonly career: Career, screen: Screen, help_page: help.Page? = none }
   claim suits(@screen, @career)
 
 spec fn suits(screen: Screen, career: Career) -> Bool {
@@ -75,29 +73,18 @@ pub fn App.run(edit self) {
   // Nothing that's done in the logbook or the simulator changes the books.
   claim if old @screen is :archive(_, _) { @career.books == old @career.books }
 
-  // Nothing but the player's y says yes to a crash or the deadline, signs for a job or gives one
-  // up.
-  claim before Throttle.say_yes(_) {
-    last ui.is_pressed(key, _, _) returned true and key == :char('y')
-  }
+  // Each of these takes a yes to the question that was just asked, which only y gives.
+  claim before Throttle.say_yes(_) { last question.ask returned :yes }
+  claim before Career.sign(_, _) { last question.ask returned :yes }
+  claim before Career.give_up(_) { last question.ask returned :yes }
+  claim before Career.wait_a_day(_) { last question.ask returned :yes }
 
-  claim before Career.sign(_, _) {
-    last ui.is_pressed(key, _, _) returned true and key == :char('y')
-  }
-
-  claim before Career.give_up(_) {
-    last ui.is_pressed(key, _, _) returned true and key == :char('y')
-  }
-
-  // Nor is a day waited without a y, and then it's just one.
+  // A yes waits just one day.
   claim Career.wait_a_day.calls.size <= 1
-  claim before Career.wait_a_day(_) {
-    last ui.is_pressed(key, _, _) returned true and key == :char('y')
-  }
 
   // The job that's signed is the one that the question is about.
   claim before Career.sign(_, contract) {
-    last office.draw_question(asked) returned _ and identical(asked.contract, contract)
+    last office.draw_terms(asked) returned _ and identical(asked.contract, contract)
   }
 
   // A job that's over isn't flown any further, and one that isn't can't be settled.
@@ -109,15 +96,16 @@ pub fn App.run(edit self) {
 
   is_done = match edit @screen {
     :office(desk) => {
-      if desk.run(edit @career) is some(offer) { @dialog = :sign(offer) }
-      if is_typed("l") { @screen = :archive(Archive.new(@career), desk) }
-      false
+      desk.run(edit @career)
+      has_signed = @career.mission is not none
+      if not has_signed and is_typed("l") { @screen = :archive(Archive.new(@career), desk) }
+      has_signed
     }
     :archive(visit, behind) => {
       if visit.run(edit @career) { @screen = :office(behind else Office.new(@career)) }
       false
     }
-    :flying(cockpit) => run_flight(edit cockpit, edit @career, edit @dialog)
+    :flying(cockpit) => run_flight(edit cockpit, edit @career)
     :debrief => {
       @run_debrief()
       false
@@ -136,11 +124,7 @@ pub fn App.run(edit self) {
   if is_done { @screen = screen_for(@career) }
   quit_at_q()
   if is_typed("?") { @open_help() }
-  match @dialog else return {
-    :sign(offer) => @ask_about_signing(offer)
-    :give_up => @ask_about_giving_up()
-    :help(page) => @dialog = help.run(page).map(next => Dialog.help(next))
-  }
+  if @help_page is some(page) { @help_page = help.run(page) }
 }
 
 // An open dialog would keep an ordinary shortcut from getting the key.
@@ -160,15 +144,21 @@ fn App.open_help(edit self) {
     :office(_) | :debrief => {}
   }
 
-  @dialog = :help(match @screen {
+  @help_page = match @screen {
     :office(_) => :lessons
     :archive(visit, _) if visit.is_at_the_entries() => :logbook
     else => :keys
-  })
+  }
+}
+
+const giving_up = WayOut {
+  title: "Give up this job?",
+  warning: "The Yard will fetch you for {show.credits(rescue_fee)}, and show you a route that works.",
+  action: "give up",
 }
 
 // Returns true when it's time for another screen.
-fn run_flight(edit cockpit: Cockpit, edit career: Career, edit dialog: Dialog?) -> Bool {
+fn run_flight(edit cockpit: Cockpit, edit career: Career) -> Bool {
   proved require career.mission is some(mission) and not mission.is_over()
 
   claim career.mission is some(mission) and result == mission.is_over()
@@ -178,9 +168,9 @@ fn run_flight(edit cockpit: Cockpit, edit career: Career, edit dialog: Dialog?) 
   cockpit.draw_advice(flight)
   cockpit.draw_planning_keys()
   if is_backspace() { cockpit.refuse_to_rewind() }
-  if is_typed("g") {
-    cockpit.pause()
-    dialog = :give_up
+  if cockpit.ask_about_leaving(giving_up) {
+    career.give_up()
+    return true
   }
 
   match cockpit.watch(flight) else cockpit.plan(flight) else return false {
@@ -206,36 +196,4 @@ fn App.run_debrief(edit self) {
     if is_flown_again { @career.start_run(newest) }
     @screen = screen_for(@career)
   }
-}
-
-fn App.ask_about_signing(edit self, offer: Offer) {
-  ui.dialog("sign", "Sign for this job?", () => {
-    office.draw_question(offer)
-    if ui.is_pressed(:char('y'), help: "sign") {
-      @career.sign(offer.contract)
-      (@screen, @dialog) = (screen_for(@career), none)
-    }
-
-    if ui.is_pressed(:char('n'), help: "back to the board") or ui.is_pressed(:escape) {
-      @dialog = none
-    }
-
-    ui.key_help()
-  })
-}
-
-fn App.ask_about_giving_up(edit self) {
-  ui.dialog("give up", "Give up this job?", () => {
-    ui.text(
-      "The Yard will fetch you for {show.credits(rescue_fee)}, and show you a route that works.",
-      style: caution,
-    )
-    if ui.is_pressed(:char('y'), help: "give up") {
-      @career.give_up()
-      (@screen, @dialog) = (:debrief, none)
-    }
-
-    if ui.is_pressed(:char('n'), help: "keep flying") or ui.is_pressed(:escape) { @dialog = none }
-    ui.key_help()
-  })
 }

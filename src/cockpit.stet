@@ -6,6 +6,7 @@ import ./chart
 import ./flight { Flight, Plan }
 import ./instruments
 import ./planner { Edit, Planner, Refusal, Step }
+import ./question { ask }
 import ./show { caution, danger }
 import ./throttle { Throttle }
 import ./widgets { is_typed, key_row }
@@ -16,6 +17,9 @@ pub type Cockpit {
   camera: Camera = Camera.new(),
   // Why the last key did nothing, or less than it was asked to.
   refusal: Refusal? = none,
+  // The other question, about a crash or the deadline, is part of the throttle's mode. That's where
+  // its yes is kept to one path and one start of time.
+  is_asking_to_leave: Bool = false,
 }
   // A jump that's waiting for a yes can't be left beyond the cursor.
   claim if @throttle.is_jump and @throttle.stop() is some(until) { until <= @planner.cursor }
@@ -162,16 +166,32 @@ fn Cockpit.ask_about_ending(edit self, flight: Flight) {
     ("Deadline ahead", "This plan runs into the deadline in {left}.\nThe job will be lost.")
   }
 
-  ui.dialog("ending", title, () => {
+  answer = ask(title, yes: "fly", no: "keep planning", () => {
     ui.text(warning, style: danger)
     ui.label("Fly it anyway?")
-    if ui.is_pressed(:char('y'), help: "fly") { @throttle.say_yes() }
-    if ui.is_pressed(:char('n'), help: "keep planning") or ui.is_pressed(:escape) {
-      @throttle.pause()
-    }
-
-    ui.key_help()
   })
+
+  if answer == :yes { @throttle.say_yes() }
+  if answer == :no { @throttle.pause() }
+}
+
+// The words of the question that g asks.
+pub data WayOut { title: Text, warning: Text, action: Text }
+
+// Handles g, which stops time and asks about leaving the flight. Returns true at a yes.
+pub fn Cockpit.ask_about_leaving(edit self, way_out: WayOut) -> Bool {
+  if is_typed("g") {
+    @throttle.pause()
+    @is_asking_to_leave = true
+  }
+
+  if not @is_asking_to_leave { return false }
+  answer = ask(way_out.title, yes: way_out.action, no: "keep flying", () => {
+    ui.text(way_out.warning, style: caution)
+  })
+
+  if answer is not none { @is_asking_to_leave = false }
+  answer == :yes
 }
 
 const edit_keys: List<(Char, Edit)> = [

@@ -1,21 +1,19 @@
 // The screen between jobs: the board of contracts, the parts shop and the loan.
 import extra/term_ui as ui
 import ./board { Board, Offer }
-import ./career { Books, Career, Limit, Part, credits_per_kg, rescue_fee }
+import ./career { Books, Career, Part, credits_per_kg, rescue_fee }
 import ./chart
 import ./contract { Contract, Credits, Pay }
+import ./question { ask }
 import ./show { caution, faint, good, heading }
 import ./widgets
 
 const installment = 1000
 
+type Question = sign(Offer) | wait
+
 // `notice` answers the last key that changed something, or tried to.
-pub type Office {
-  board: Board,
-  selected: Size = 0,
-  notice: Text = "",
-  is_asking_to_wait: Bool = false,
-}
+pub type Office { board: Board, selected: Size = 0, notice: Text = "", asking: Question? = none }
 
 pub fn Office.new(career: Career) -> Office { Office { board: career.board() } }
 
@@ -43,9 +41,10 @@ fn pay_text(pay: Pay) -> Text {
   "{pay.fee.with_commas()} + {show.credits(pay.bonus)}"
 }
 
-// Draws the office and handles its keys. Returns an offer if the player asks to sign for it.
-pub fn Office.run(edit self, edit career: Career) -> Offer? {
-  claim identical(career.mission, old career.mission)
+// Draws the office and handles its keys. The player has signed for a job if the career then has
+// one.
+pub fn Office.run(edit self, edit career: Career) {
+  claim Career.sign called or identical(career.mission, old career.mission)
 
   books = career.books
   owed = if books.debt == 0 { "the tug is yours" } else { "owed {show.credits(books.debt)}" }
@@ -93,51 +92,55 @@ pub fn Office.run(edit self, edit career: Career) -> Offer? {
     ("q", "quit"),
   ])
 
-  if ui.is_pressed(:enter) {
-    offer = try offers.get(@selected)
-    limit = books.limit_on_signing(offer.contract) else return offer
-    @refuse("sign", limit)
+  if ui.is_pressed(:enter) and offers.get(@selected) is some(offer) {
+    @ask_or_refuse(:sign(offer), books)
   }
 
   if widgets.is_typed("e") { @buy(edit career, :engine) }
   if widgets.is_typed("t") { @buy(edit career, :tank) }
   if widgets.is_typed("p") { @repay(edit career, installment) }
   if widgets.is_typed("P") { @repay(edit career, books.cash) }
-  if widgets.is_typed("n") {
-    if books.limit_on_waiting() is some(limit) {
-      @refuse("wait", limit)
-    } else {
-      @is_asking_to_wait = true
-    }
+  if widgets.is_typed("n") { @ask_or_refuse(:wait, books) }
+  match @asking else return {
+    :sign(offer) => @ask_about_signing(edit career, offer)
+    :wait => @ask_about_waiting(edit career)
   }
-
-  if @is_asking_to_wait { @ask_about_waiting(edit career) }
-  none
 }
 
-fn Office.refuse(edit self, step: Str, limit: Limit) {
-  @notice = "You can't {step}: {limit.title} could go past the game's limit."
+fn Office.ask_or_refuse(edit self, step: Question, books: Books) {
+  (verb, limit) = match step {
+    :sign(offer) => ("sign", books.limit_on_signing(offer.contract))
+    :wait => ("wait", books.limit_on_waiting())
+  }
+
+  if limit is some(passed) {
+    @notice = "You can't {verb}: {passed.title} could go past the game's limit."
+  } else {
+    @asking = step
+  }
+}
+
+fn Office.ask_about_signing(edit self, edit career: Career, offer: Offer) {
+  answer = ask("Sign for this job?", yes: "sign", no: "back to the board", () => draw_terms(offer))
+  if answer is not none { @asking = none }
+  if answer == :yes { career.sign(offer.contract) }
 }
 
 fn Office.ask_about_waiting(edit self, edit career: Career) {
   interest = show.credits(career.books.daily_interest())
-  ui.dialog("wait", "Wait a day?", () => {
+  answer = ask("Wait a day?", yes: "wait", no: "back to the board", () => {
     ui.text("A day costs {interest} in interest.\nThese jobs will go.", style: caution)
-    if ui.is_pressed(:char('y'), help: "wait") {
-      career.wait_a_day()
-      self = Office { board: career.board(), notice: "A day goes by, at {interest} in interest." }
-    }
-
-    if ui.is_pressed(:char('n'), help: "back to the board") or ui.is_pressed(:escape) {
-      @is_asking_to_wait = false
-    }
-
-    ui.key_help()
   })
+
+  if answer is not none { @asking = none }
+  if answer == :yes {
+    career.wait_a_day()
+    self = Office { board: career.board(), notice: "A day goes by, at {interest} in interest." }
+  }
 }
 
 // What the player is told before they sign.
-pub fn draw_question(offer: Offer) {
+fn draw_terms(offer: Offer) {
   ui.label(offer.kind.title, style: heading)
   draw_tasks(offer.contract)
   ui.label("Pays {pay_text(offer.contract.pay)}")

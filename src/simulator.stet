@@ -1,13 +1,19 @@
 // The screens of a run: the cockpit while it's under way, and its result once it has ended.
 import extra/term_ui as ui
 import ./career { Career }
-import ./cockpit { Cockpit }
+import ./cockpit { Cockpit, WayOut }
 import ./flight { Flight }
 import ./logbook { Entry, Run }
-import ./show { caution, danger, good }
-import ./widgets { is_backspace, is_typed, key_row }
+import ./show { danger, good }
+import ./widgets { is_backspace, key_row }
 
-pub type Simulator { cockpit: Cockpit, is_asking_to_leave: Bool = false }
+pub type Simulator { cockpit: Cockpit }
+
+const leaving = WayOut {
+  title: "Leave the simulator?",
+  warning: "Leaving costs nothing. This run is dropped.",
+  action: "leave",
+}
 
 pub fn Simulator.new(career: Career) -> Simulator {
   Simulator { cockpit: Cockpit.new(run_of(career).flight) }
@@ -38,43 +44,25 @@ pub fn Simulator.run(edit self, edit career: Career) -> Bool {
   }
 
   @run_cockpit(edit career)
-  @is_asking_to_leave and @ask_about_leaving()
 }
 
-fn Simulator.run_cockpit(edit self, edit career: Career) {
+fn Simulator.run_cockpit(edit self, edit career: Career) -> Bool {
   flight = run_of(career).flight
   @cockpit.draw(flight, title(flight))
   @cockpit.draw_advice(flight)
   @cockpit.draw_planning_keys()
   key_row([("Backspace", "rewind to the last burn"), ("g", "leave the simulator")])
-  if is_typed("g") {
-    @cockpit.pause()
-    @is_asking_to_leave = true
-  }
+  if @cockpit.ask_about_leaving(leaving) { return true }
 
-  match @cockpit.watch(flight) else @cockpit.plan(flight) else return {
+  match @cockpit.watch(flight) else @cockpit.plan(flight) else return false {
     :replan(plan) => career.replan_run(plan)
     :fly(minutes) => {
       career.fly_run(minutes)
       @cockpit.follow(run_of(career).flight)
     }
   }
-}
 
-// Returns true at a yes.
-fn Simulator.ask_about_leaving(edit self) -> Bool {
-  var is_leaving = false
-  ui.dialog("leave", "Leave the simulator?", () => {
-    ui.text("Leaving costs nothing. This run is dropped.", style: caution)
-    if ui.is_pressed(:char('y'), help: "leave") { is_leaving = true }
-    if ui.is_pressed(:char('n'), help: "keep flying") or ui.is_pressed(:escape) {
-      @is_asking_to_leave = false
-    }
-
-    ui.key_help()
-  })
-
-  is_leaving
+  false
 }
 
 fn headline(flight: Flight) -> Text {
