@@ -175,10 +175,7 @@ fn run_flight(edit cockpit: Cockpit, edit career: Career) -> Bool {
 
   match cockpit.watch(flight) else cockpit.plan(flight) else return false {
     :replan(plan) => career.replan(plan)
-    :fly(minutes) => {
-      career.fly(minutes)
-      cockpit.follow(mission_of(career).flight)
-    }
+    :fly(minutes) => career.fly(minutes)
   }
 
   mission_of(career).is_over()

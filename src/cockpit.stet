@@ -11,39 +11,39 @@ import ./show { caution, danger }
 import ./throttle { Throttle }
 import ./widgets { is_typed, key_row }
 
+// Why the last key did nothing, or less than it was asked to.
+type Notice = edit_refused(Refusal) | cant_rewind | nowhere_to_jump | stopped_short
+
+fn Notice.message(self) -> Str {
+  match self {
+    :edit_refused(refusal) => refusal.message
+    :cant_rewind => "Only the simulator can rewind."
+    :nowhere_to_jump => "Move the cursor ahead first, and j jumps to it."
+    :stopped_short =>
+      "Stopped an hour before the end, for a last chance. Press j and then y to go on."
+  }
+}
+
 pub type Cockpit {
   pub readonly planner: Planner,
   pub readonly throttle: Throttle = Throttle.new(),
   camera: Camera = Camera.new(),
-  // Why the last key did nothing, or less than it was asked to.
-  refusal: Refusal? = none,
+  notice: Notice? = none,
   // The other question, about a crash or the deadline, is part of the throttle's mode. That's where
   // its yes is kept to one path and one start of time.
   is_asking_to_leave: Bool = false,
 }
   // A jump that's waiting for a yes can't be left beyond the cursor.
-  claim if @throttle.is_jump and @throttle.stop() is some(until) { until <= @planner.cursor }
+  claim if @throttle.leg() is some(leg) and leg.is_jump { leg.until <= @planner.cursor }
 
 pub fn Cockpit.new(flight: Flight) -> Cockpit {
   var fresh = Planner.new()
-  fresh.follow(flight)
+  fresh.move_to(flight, flight.now)
   Cockpit { planner: fresh }
 }
 
-// What the cockpit wants done to the flight. After a `fly`, call `follow`.
+// What the cockpit wants done to the flight.
 pub type Request = fly(Size) | replan(Plan)
-
-// Puts the cursor on the tug, unless a jump has stopped short of it.
-pub fn Cockpit.follow(edit self, flight: Flight) {
-  proved require not @throttle.is_jump or @throttle.mode == :paused
-
-  cursor = @planner.cursor
-  @planner.follow(flight)
-  if @throttle.is_jump and flight.now < cursor {
-    @planner.move_to(flight, cursor)
-    @refusal = :last_call
-  }
-}
 
 pub fn Cockpit.pause(edit self) { @throttle.pause() }
 
@@ -56,16 +56,16 @@ pub fn Cockpit.follow_back(edit self, flight: Flight) {
   @planner.move_to(flight, flight.now)
 }
 
-pub fn Cockpit.refuse_to_rewind(edit self) { @refusal = :cant_rewind }
+pub fn Cockpit.refuse_to_rewind(edit self) { @notice = :cant_rewind }
 
 pub fn Cockpit.toggle_time(edit self, flight: Flight) {
   if @throttle.is_running() { @throttle.pause() } else { @throttle.start(flight, @planner.cursor) }
 }
 
 // While time runs, the cursor counts as on the tug, even before the first beat has put it there.
-fn Cockpit.jump_to_cursor(edit self, flight: Flight) {
+fn Cockpit.start_jump(edit self, flight: Flight) {
   if @throttle.is_running() or @planner.cursor <= flight.now {
-    @refusal = :nowhere_to_jump
+    @notice = :nowhere_to_jump
   } else {
     @throttle.start(flight, @planner.cursor, is_jump: true)
   }
@@ -100,15 +100,11 @@ fn Cockpit.top_bar(self, flight: Flight, title: Str) {
 }
 
 pub fn Cockpit.draw_advice(self, flight: Flight) {
-  @draw_refusal_or(instruments.advice(flight, @planner.cursor, @planner.target(flight)))
+  @draw_notice_or(instruments.advice(flight, @planner.cursor, @planner.target(flight)))
 }
 
-pub fn Cockpit.draw_refusal_or(self, usual: Run) {
-  run = if @refusal is some(refusal) {
-    Run { text: refusal.message, style: caution }
-  } else {
-    usual
-  }
+pub fn Cockpit.draw_notice_or(self, usual: Run) {
+  run = if @notice is some(notice) { Run { text: notice.message(), style: caution } } else { usual }
 
   ui.label(run.text, style: run.style)
 }
@@ -116,26 +112,47 @@ pub fn Cockpit.draw_refusal_or(self, usual: Run) {
 // Handles the keys that look around and run time.
 pub fn Cockpit.watch(edit self, flight: Flight) -> Request? {
   // A jump never goes past the cursor, and leaves time stopped.
-  claim if @throttle.is_jump and result is some(:fly(minutes)) {
+  claim if Cockpit.jump called and result is some(:fly(minutes)) {
     (minutes == 0 or flight.now + minutes <= @planner.cursor) and @throttle.mode == :paused
   }
 
   ui.intercept_keys(_ => {
-    @refusal = none
+    @notice = none
     false
   })
 
   @look(flight)
   if is_typed(" ") { @toggle_time(flight) }
-  if is_typed("j") { @jump_to_cursor(flight) }
+  if is_typed("j") { @start_jump(flight) }
   if is_typed(">") { @throttle.shift(1) }
   if is_typed("<") { @throttle.shift(-1) }
   if @throttle.mode is :asking(_) { @ask_about_ending(flight) }
-  if @throttle.is_running() and (@throttle.is_jump or ui.every("time", @throttle.warp.beat)) {
-    return :fly(@throttle.beat(flight))
+  if @throttle.is_jumping() { return :fly(@jump(flight)) }
+  if @throttle.is_running() and ui.every("time", @throttle.warp.beat) {
+    return :fly(@run_time(flight))
   }
 
   none
+}
+
+// Returns the minutes of the whole jump. The cursor stays where it is.
+fn Cockpit.jump(edit self, flight: Flight) -> Size {
+  proved require @throttle.is_jumping()
+
+  minutes = @throttle.beat(flight)
+  @planner.forget_edits()
+  if flight.now + minutes < @planner.cursor { @notice = :stopped_short }
+  minutes
+}
+
+// Returns the minutes of one beat. The cursor goes along with the tug.
+fn Cockpit.run_time(edit self, flight: Flight) -> Size {
+  proved require @throttle.mode is :running(leg) and not leg.is_jump
+
+  minutes = @throttle.beat(flight)
+  @planner.forget_edits()
+  @planner.move_to(flight, flight.now + minutes)
+  minutes
 }
 
 fn Cockpit.look(edit self, flight: Flight) {
@@ -151,8 +168,8 @@ fn Cockpit.look(edit self, flight: Flight) {
 
   if ui.is_pressed(:left) { @planner.move(flight, -1) }
   if ui.is_pressed(:right) { @planner.move(flight, 1) }
-  if is_typed("[") { @planner.jump(flight, -1) }
-  if is_typed("]") { @planner.jump(flight, 1) }
+  if is_typed("[") { @planner.go_to_event(flight, -1) }
+  if is_typed("]") { @planner.go_to_event(flight, 1) }
   if is_typed("c") { @planner.go_to_closest_approach(flight) }
   if ui.is_pressed(:tab) { @planner.next_burn(flight) }
   if @planner.cursor != cursor { @throttle.pause() }
@@ -213,7 +230,7 @@ pub fn Cockpit.plan(edit self, flight: Flight) -> Request? {
   claim if result is some(request) { request is :replan(_) and @throttle.mode == :paused }
 
   plan = edited_plan(edit @planner, flight) catch refusal {
-    @refusal = refusal
+    @notice = :edit_refused(refusal)
     return none
   }
 

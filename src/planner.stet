@@ -19,15 +19,13 @@ pub type Edit =
   | circle
   | remove
 
+// Why an edit wasn't made.
 pub table Refusal | message: Str {
   path_ends       | "The path ends here. Move the cursor back."
   no_burn         | "There's no burn at the cursor. Tab finds the next one."
   in_the_way      | "Another burn is at that minute."
   too_strong      | "No tug could make that burn."
   nothing_to_undo | "There's nothing to undo."
-  cant_rewind     | "Only the simulator can rewind."
-  nowhere_to_jump | "Move the cursor ahead first, and j jumps to it."
-  last_call       | "Stopped an hour before the end, for a last chance. Press j and then y to go on."
 }
 
 data Version { plan: Plan, cursor: Int }
@@ -43,10 +41,8 @@ pub type Planner {
 
 pub fn Planner.new() -> Planner { Planner {} }
 
-// Puts the cursor on the tug. What was planned before can't be brought back once time has moved.
-pub fn Planner.follow(edit self, flight: Flight) {
-  self = Planner { cursor: flight.now, step: @step, chosen: @chosen }
-}
+// What was planned before can't be brought back once time has moved.
+pub fn Planner.forget_edits(edit self) { (@earlier, @is_nudging) = ([], false) }
 
 // The target that the player chose, or else the next thing that the job needs.
 pub fn Planner.target(self, flight: Flight) -> Target {
@@ -80,7 +76,7 @@ pub fn Planner.move(edit self, flight: Flight, direction: Int) {
 }
 
 // Goes to the next or previous thing of note.
-pub fn Planner.jump(edit self, flight: Flight, direction: Int) {
+pub fn Planner.go_to_event(edit self, flight: Flight, direction: Int) {
   minutes = forecast.marks(flight).map(mark => mark.minute)
     + forecast.turns(flight, forecast.horizon(flight, @cursor)).map(turn => turn.minute)
     + [flight.now]

@@ -69,13 +69,13 @@ test "edits need a burn, and some path" {
   expect at.apply(:place) fails :path_ends
 }
 
-test "the cursor stops at burns, and jumps between marks" {
+test "the cursor stops at burns, and goes from event to event" {
   var at = desk(sample_route()), stops = List<Int>()
   at.planner.move_to(at.flight, 30)
   at.planner.move(at.flight, 1)
   expect at.planner.cursor == 60
   for _ in 0..6 {
-    at.planner.jump(at.flight, 1)
+    at.planner.go_to_event(at.flight, 1)
     stops.push(at.planner.cursor)
   }
 

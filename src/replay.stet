@@ -28,7 +28,7 @@ pub fn Replay.run(edit self) -> Exit? {
   verb = if @flight.is_over() { "Delivered" } else { "This route delivers" }
   spare = show.kg(@flight.outcome().fuel)
   summary = "{verb} at {show.duration(@flight.end())}, with {spare} to spare."
-  @cockpit.draw_refusal_or(Run { text: summary, style: good })
+  @cockpit.draw_notice_or(Run { text: summary, style: good })
   key_row([
     ("Space", "pause"),
     ("< >", "speed"),
@@ -37,11 +37,7 @@ pub fn Replay.run(edit self) -> Exit? {
     ("↑ ↓", "zoom"),
   ])
   key_row([("r", "again"), ("f", "take over the controls in the simulator"), ("Enter", "back")])
-  if @cockpit.watch(@flight) is some(:fly(minutes)) {
-    @flight.fly(minutes)
-    @cockpit.follow(@flight)
-  }
-
+  if @cockpit.watch(@flight) is some(:fly(minutes)) { @flight.fly(minutes) }
   if is_typed("r") { self = Replay.of(Flight.new(@flight.job, @flight.plan)) }
   if is_typed("f") { return :take_over(@flight.now) }
   if ui.is_pressed(:enter) or ui.is_pressed(:escape) { :back } else { none }

@@ -56,10 +56,7 @@ fn Simulator.run_cockpit(edit self, edit career: Career) -> Bool {
 
   match @cockpit.watch(flight) else @cockpit.plan(flight) else return false {
     :replan(plan) => career.replan_run(plan)
-    :fly(minutes) => {
-      career.fly_run(minutes)
-      @cockpit.follow(run_of(career).flight)
-    }
+    :fly(minutes) => career.fly_run(minutes)
   }
 
   false

@@ -16,13 +16,15 @@ pub table Warp | title: Str | beat: Duration | minutes: Size {
 // Time stops this long before a flight ends badly, which leaves a last chance to mend it.
 const last_call = 60
 
-pub type Mode = paused | asking(until: Int) | running(until: Int)
+// One stretch of time, from a start to the minute at which it stops. A jump's minutes all go by in
+// one beat.
+pub data Leg { until: Int, is_jump: Bool }
+
+pub type Mode = paused | asking(Leg) | running(Leg)
 
 pub type Throttle {
   pub readonly warp: Warp = :steady,
   pub readonly mode: Mode = :paused,
-  // Time was last started for a jump, whose minutes all go by in one beat.
-  pub readonly is_jump: Bool = false,
   // The player has said yes to a crash or the deadline since time last stopped.
   pub readonly has_yes: Bool = false,
   // The path that the player was asked about. A yes holds for no other.
@@ -38,11 +40,10 @@ pub type Throttle {
   }
 
   // Only `start` says how far time may run, and whether it jumps there.
-  claim every method except [start] { @stop() is none or @stop() == (old self).stop() }
-  claim every method except [start] { @is_jump == old @is_jump }
+  claim every method except [start] { @leg() is none or @leg() == (old self).leg() }
 
-pub spec fn Throttle.stop(self) -> Int? {
-  if @mode is :asking(until) | :running(until) { until } else { none }
+pub spec fn Throttle.leg(self) -> Leg? {
+  if @mode is :asking(leg) | :running(leg) { leg } else { none }
 }
 
 pub fn Throttle.new() -> Throttle {
@@ -52,6 +53,8 @@ pub fn Throttle.new() -> Throttle {
 }
 
 pub fn Throttle.is_running(self) -> Bool { @mode is :running(_) }
+
+pub fn Throttle.is_jumping(self) -> Bool { @mode is :running(leg) and leg.is_jump }
 
 pub fn Throttle.shift(edit self, by: Int) {
   if Warp.all.get(Int(@warp) + by) is some(warp) { @warp = warp }
@@ -67,7 +70,7 @@ pub fn Throttle.pause(edit self) {
 pub fn Throttle.start(edit self, flight: Flight, cursor: Int, is_jump: Bool = false) {
   require not is_jump or cursor > flight.now
 
-  claim @is_jump == is_jump and @warp == old @warp
+  claim @leg()?.is_jump == is_jump and @warp == old @warp
   claim not @has_yes
 
   spec must_ask = flight.outcome().status == :crashed
@@ -78,32 +81,33 @@ pub fn Throttle.start(edit self, flight: Flight, cursor: Int, is_jump: Bool = fa
   }
 
   // There's somewhere to run to.
-  claim if @mode is :asking(until) | :running(until) { flight.is_over() or until > flight.now }
+  claim if @leg() is some(leg) { flight.is_over() or leg.until > flight.now }
 
   // Whatever is planned, there's a last chance an hour before a crash or the deadline.
   claim if flight.outcome().status != :delivered and flight.now < flight.end() - 60 {
-    @stop() is some(until) and until <= flight.end() - 60
+    @leg() is some(leg) and leg.until <= flight.end() - 60
   }
 
   // That's all that can stop a jump short of the cursor, and nothing takes it further.
   claim if is_jump {
     is_cut_short = flight.outcome().status != :delivered and flight.now < flight.end() - 60 < cursor
-    @stop() == if is_cut_short { flight.end() - 60 } else { cursor }
+    @leg()?.until == if is_cut_short { flight.end() - 60 } else { cursor }
   }
 
   until = with_last_call(flight, if is_jump { cursor } else { next_stop(flight, cursor) })
-  @mode = if needs_yes(flight, until) { :asking(until) } else { :running(until) }
-  (@is_jump, @has_yes, @shown) = (is_jump, false, flight.path)
+  leg = Leg { until, is_jump }
+  @mode = if needs_yes(flight, until) { :asking(leg) } else { :running(leg) }
+  (@has_yes, @shown) = (false, flight.path)
 }
 
 pub fn Throttle.say_yes(edit self) {
-  claim if old @mode is :asking(until) {
-    @mode == :running(until) and @has_yes
+  claim if old @mode is :asking(leg) {
+    @mode == :running(leg) and @has_yes
   } else {
     identical(self, old self)
   }
 
-  if @mode is :asking(until) { (@mode, @has_yes) = (:running(until), true) }
+  if @mode is :asking(leg) { (@mode, @has_yes) = (:running(leg), true) }
 }
 
 // Returns how many minutes to fly at this beat, and pauses if they reach the stop.
@@ -120,23 +124,23 @@ pub fn Throttle.beat(edit self, flight: Flight) -> Size {
   }
 
   // Otherwise time does run, at the chosen speed or in one jump.
-  claim if old @mode is :running(until)
+  claim if old @mode is :running(leg)
       and (flight.outcome().status == :delivered
-        or (flight.outcome().status == :overdue and until <= flight.end() - 60)
+        or (flight.outcome().status == :overdue and leg.until <= flight.end() - 60)
         or (old @has_yes and old @shown == flight.path)) {
-    left = until - flight.now
-    result == max(0, if @is_jump { left } else { min(left, @warp.minutes) })
+    left = leg.until - flight.now
+    result == max(0, if leg.is_jump { left } else { min(left, @warp.minutes) })
   }
 
   // A jump leaves time stopped, and the chosen speed as it was.
-  claim if @is_jump { not @is_running() }
+  claim if (old self).is_jumping() { not @is_running() }
   claim @warp == old @warp
 
-  :running(until) = @mode else return 0
-  is_allowed = not needs_yes(flight, until) or (@has_yes and @shown == flight.path)
-  left = if is_allowed { max(until - flight.now, 0) } else { 0 }
-  minutes = if @is_jump { left } else { min(left, @warp.minutes) }
-  if minutes == 0 or flight.now + minutes == until { @pause() }
+  :running(leg) = @mode else return 0
+  is_allowed = not needs_yes(flight, leg.until) or (@has_yes and @shown == flight.path)
+  left = if is_allowed { max(leg.until - flight.now, 0) } else { 0 }
+  minutes = if leg.is_jump { left } else { min(left, @warp.minutes) }
+  if minutes == 0 or flight.now + minutes == leg.until { @pause() }
   minutes
 }
 

@@ -98,7 +98,7 @@ test "a jump reaches the cursor in one beat at any speed, past any burns and cat
   expect throttle.beat(flight) == cursor and throttle.mode == :paused and throttle.warp == warp
 
   throttle.start(flight, 0)
-  expect throttle.beat(flight) <= warp.minutes and not throttle.is_jump
+  expect not throttle.is_jumping() and throttle.beat(flight) <= warp.minutes
 }
 
 test "a jump toward a crash waits for a yes, even if it ends short of the crash" {
