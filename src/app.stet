@@ -163,19 +163,12 @@ fn run_flight(edit cockpit: Cockpit, edit career: Career) -> Bool {
 
   claim career.mission is some(mission) and result == mission.is_over()
 
-  flight = mission_of(career).flight
-  cockpit.draw(flight, show.names(flight.job))
-  cockpit.draw_advice(flight)
-  cockpit.draw_planning_keys()
   if is_backspace() { cockpit.refuse_to_rewind() }
-  if cockpit.ask_about_leaving(giving_up) {
-    career.give_up()
-    return true
-  }
-
-  match cockpit.watch(flight) else cockpit.plan(flight) else return false {
+  flight = mission_of(career).flight
+  match cockpit.run(flight, show.names(flight.job), giving_up) else return false {
     :replan(plan) => career.replan(plan)
     :fly(minutes) => career.fly(minutes)
+    :leave => career.give_up()
   }
 
   mission_of(career).is_over()

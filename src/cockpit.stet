@@ -1,4 +1,5 @@
-// The screen for flying, and its keys. The same cockpit flies a mission and replays a route.
+// The screen for flying, and its keys. A real job and a run in the simulator both use all of it, by
+// `Cockpit.run`. A route that's being watched only uses the parts that look around and run time.
 import extra/term_ui as ui
 import extra/tui { Run }
 import ./camera { Camera }
@@ -43,7 +44,19 @@ pub fn Cockpit.new(flight: Flight) -> Cockpit {
 }
 
 // What the cockpit wants done to the flight.
-pub type Request = fly(Size) | replan(Plan)
+pub type Request = fly(Size) | replan(Plan) | leave
+
+// The words of the question that g asks.
+pub data WayOut { title: Text, warning: Text, action: Text }
+
+// Draws the cockpit of a flight that the player plans, and handles its keys.
+pub fn Cockpit.run(edit self, flight: Flight, title: Str, way_out: WayOut) -> Request? {
+  @draw(flight, title)
+  @draw_notice_or(instruments.advice(flight, @planner.cursor, @planner.target(flight)))
+  @draw_planning_keys()
+  if @ask_about_leaving(way_out) { return :leave }
+  @watch(flight) else @plan(flight)
+}
 
 pub fn Cockpit.pause(edit self) { @throttle.pause() }
 
@@ -97,10 +110,6 @@ fn Cockpit.top_bar(self, flight: Flight, title: Str) {
 
   left = show.duration(flight.job.deadline - flight.now)
   widgets.bar(title, "{time}   now {show.duration(flight.now)}   due in {left}")
-}
-
-pub fn Cockpit.draw_advice(self, flight: Flight) {
-  @draw_notice_or(instruments.advice(flight, @planner.cursor, @planner.target(flight)))
 }
 
 pub fn Cockpit.draw_notice_or(self, usual: Run) {
@@ -192,11 +201,8 @@ fn Cockpit.ask_about_ending(edit self, flight: Flight) {
   if answer == :no { @throttle.pause() }
 }
 
-// The words of the question that g asks.
-pub data WayOut { title: Text, warning: Text, action: Text }
-
 // Handles g, which stops time and asks about leaving the flight. Returns true at a yes.
-pub fn Cockpit.ask_about_leaving(edit self, way_out: WayOut) -> Bool {
+fn Cockpit.ask_about_leaving(edit self, way_out: WayOut) -> Bool {
   if is_typed("g") {
     @throttle.pause()
     @is_asking_to_leave = true
@@ -226,7 +232,7 @@ const edit_keys: List<(Char, Edit)> = [
 
 // Handles the keys that change the plan. Each stops time, so that the player sees the new path
 // before the tug takes it.
-pub fn Cockpit.plan(edit self, flight: Flight) -> Request? {
+fn Cockpit.plan(edit self, flight: Flight) -> Request? {
   claim if result is some(request) { request is :replan(_) and @throttle.mode == :paused }
 
   plan = edited_plan(edit @planner, flight) catch refusal {
@@ -246,7 +252,7 @@ fn edited_plan(edit planner: Planner, flight: Flight) -> Plan? {
   if is_typed("u") { planner.undo() } else { none }
 }
 
-pub fn Cockpit.draw_planning_keys(self) {
+fn Cockpit.draw_planning_keys(self) {
   key_row([
     ("w s", "forward"),
     ("a d", "out"),

@@ -43,20 +43,12 @@ pub fn Simulator.run(edit self, edit career: Career) -> Bool {
     return ui.is_pressed(:enter)
   }
 
-  @run_cockpit(edit career)
-}
-
-fn Simulator.run_cockpit(edit self, edit career: Career) -> Bool {
-  flight = run_of(career).flight
-  @cockpit.draw(flight, title(flight))
-  @cockpit.draw_advice(flight)
-  @cockpit.draw_planning_keys()
+  request = @cockpit.run(run.flight, title(run.flight), leaving)
   key_row([("Backspace", "rewind to the last burn"), ("g", "leave the simulator")])
-  if @cockpit.ask_about_leaving(leaving) { return true }
-
-  match @cockpit.watch(flight) else @cockpit.plan(flight) else return false {
+  match request else return false {
     :replan(plan) => career.replan_run(plan)
     :fly(minutes) => career.fly_run(minutes)
+    :leave => return true
   }
 
   false
