@@ -17,12 +17,8 @@ fn headline(mission: Mission) -> Text {
 
 fn comparison(mission: Mission) -> Text {
   route = mission.contract.demonstration()
-  fuel = show.kg(route.job.fuel - route.outcome().fuel)
+  fuel = show.kg(route.burned_by_the_end())
   "The Yard's own route takes {show.duration(route.end())} and burns {fuel}. Press r to watch it."
-}
-
-fn entry(title: Str, amount: Int) -> Text {
-  "{title.pad_end(24)}{show.credits(amount).pad_start(14)}"
 }
 
 pub fn draw(mission: Mission, books: Books) {
@@ -42,11 +38,11 @@ pub fn draw(mission: Mission, books: Books) {
         ("Interest on the loan", -statement.interest),
       ]
       for (title, amount) in entries {
-        if amount != 0 { ui.label(entry(title, amount)) }
+        if amount != 0 { widgets.figure(title, show.credits(amount)) }
       }
 
-      ui.label("─".repeat(38))
-      ui.label(entry("Total", statement.total()), style: heading)
+      widgets.rule_off()
+      widgets.figure("Total", show.credits(statement.total()), heading)
     })
 
     if statement.total() < -books.cash { ui.text("What your cash can't cover goes on the loan.") }

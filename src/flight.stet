@@ -133,6 +133,7 @@ pub fn Flight.state(self) -> State { @at(@now) }
 pub fn Flight.outcome(self) -> State { @at(@end()) }
 pub fn Flight.is_over(self) -> Bool { @now == @end() }
 pub fn Flight.burned(self) -> Mass { @job.fuel - @state().fuel }
+pub fn Flight.burned_by_the_end(self) -> Mass { @job.fuel - @outcome().fuel }
 
 pub fn Flight.fly(edit self, minutes: Size) {
   claim @now == min(old @now + minutes, @end())

@@ -54,7 +54,7 @@ pub fn Entry.new(contract: Contract, flight: Flight, total: Int) -> Entry {
     ending: ending_of(flight),
     total,
     fuel: flight.burned(),
-    route_fuel: contract.job.fuel - contract.demonstration().outcome().fuel,
+    route_fuel: contract.demonstration().burned_by_the_end(),
   }
 
   Entry { contract, plan: flight.plan, record, best: score(flight) }

@@ -84,13 +84,9 @@ fn draw_result(run: Run, entry: Entry) {
   ui.column(height: :fill, gap: 1, padding: (3, 1), () => {
     ui.text(headline(run.flight), style: if ending == :delivered { good } else { danger })
     ui.column(() => {
-      for (name, fuel) in [
-        ("This run burned", show.kg(run.flight.burned())),
-        ("The Yard's route burns", show.kg(entry.record.route_fuel)),
-        ("Your best", show.best(entry.best)),
-      ] {
-        ui.label("{name.pad_end(24)}{fuel.pad_start(14)}")
-      }
+      widgets.figure("This run burned", show.kg(run.flight.burned()))
+      widgets.figure("The Yard's route burns", show.kg(entry.record.route_fuel))
+      widgets.figure("Your best", show.best(entry.best))
     })
 
     ui.text(verdict(run), style: if run.is_new_best { good } else { show.hint })

@@ -1,7 +1,7 @@
-// The pieces that every screen has.
+// The pieces that the screens share.
 import extra/term_ui as ui
 import extra/tui { Run, Style }
-import ./show { faint, heading }
+import ./show { faint, heading, plain }
 
 // Whether any of these keys was pressed.
 pub fn is_typed(keys: Str) -> Bool { keys.chars.any(key => ui.is_pressed(:char(key))) }
@@ -27,3 +27,14 @@ pub fn key_row(keys: [(Str, Str)]) {
   ])
   ui.canvas(height: :fixed(1), (edit frame) => frame.put_row(0, 0, runs))
 }
+
+const name_width = 24
+const amount_width = 14
+
+// A row of the table that ends a job or a run.
+pub fn figure(name: Str, amount: Str, style: Style = plain) {
+  ui.label("{name.pad_end(name_width)}{amount.pad_start(amount_width)}", style: style)
+}
+
+// The line above such a table's total.
+pub fn rule_off() { ui.label("─".repeat(name_width + amount_width)) }
