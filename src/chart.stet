@@ -84,7 +84,7 @@ fn Chart.is_near(self, craft: Craft) -> Bool {
   craft.seen_from(@shot.body).position.length() <= @shot.body.sphere * 2.0
 }
 
-// Draws the path between two minutes, in runs of one color.
+// Draws the path between two minutes, in stretches of one color.
 fn Chart.path(
   edit self,
   flight: Flight,
@@ -93,14 +93,14 @@ fn Chart.path(
   spacing: F64,
   color_at: fn(Int) -> Color,
 ) {
-  var run = List<Vector>()
+  var stretch = List<Vector>()
   for minute in from..=to {
     craft = flight.at(minute).craft
     is_shown = @is_near(craft)
-    if is_shown { run.push(@place(craft)) }
+    if is_shown { stretch.push(@place(craft)) }
     if not is_shown or minute == to or color_at(minute + 1) != color_at(minute) {
-      @picture.trail(run, spacing, color_at(minute))
-      run = if is_shown { [@place(craft)] } else { [] }
+      @picture.trail(stretch, spacing, color_at(minute))
+      stretch = if is_shown { [@place(craft)] } else { [] }
     }
   }
 }

@@ -47,11 +47,11 @@ fn cell_of(state: State) -> (Int, Int) {
 fn cells_where(flight: Flight, is_wanted: fn(Char, Color) -> Bool) -> Set<(Int, Int)> {
   var frame = Frame.new((100, 50)), found = Set<(Int, Int)>()
   draw(edit frame, flight, flight.now, :home, whole_trip)
-  for row, runs in frame.runs() {
+  for row, spans in frame.runs() {
     var column = 0
-    for run in runs {
-      for glyph in run.text.chars {
-        if is_wanted(glyph, run.style.color) { found.add((column, row)) }
+    for span in spans {
+      for glyph in span.text.chars {
+        if is_wanted(glyph, span.style.color) { found.add((column, row)) }
         column += 1
       }
     }

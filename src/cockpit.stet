@@ -1,14 +1,13 @@
 // The screen for flying, and its keys. A real job and a run in the simulator both use all of it, by
 // `Cockpit.run`. A route that's being watched only uses the parts that look around and run time.
 import extra/term_ui as ui
-import extra/tui { Run }
 import ./camera { Camera }
 import ./chart
 import ./flight { Flight, Plan }
 import ./instruments
 import ./planner { Edit, Planner, Refusal, Step }
 import ./question { ask }
-import ./show { caution, danger }
+import ./show { Span, caution, danger }
 import ./throttle { Throttle }
 import ./widgets { is_typed, key_row }
 
@@ -94,8 +93,8 @@ pub fn Cockpit.draw(self, flight: Flight, title: Str) {
     })
 
     ui.canvas(width: :fixed(instruments.width), (edit frame) => {
-      for row, run in instruments.readings(flight, cursor, target, frame.rows) {
-        frame.put(0, row, run.text, run.style)
+      for row, span in instruments.readings(flight, cursor, target, frame.rows) {
+        frame.put(0, row, span.text, span.style)
       }
     })
   })
@@ -112,10 +111,14 @@ fn Cockpit.top_bar(self, flight: Flight, title: Str) {
   widgets.bar(title, "{time}   now {show.duration(flight.now)}   due in {left}")
 }
 
-pub fn Cockpit.draw_notice_or(self, usual: Run) {
-  run = if @notice is some(notice) { Run { text: notice.message(), style: caution } } else { usual }
+pub fn Cockpit.draw_notice_or(self, usual: Span) {
+  span = if @notice is some(notice) {
+    Span { text: notice.message(), style: caution }
+  } else {
+    usual
+  }
 
-  ui.label(run.text, style: run.style)
+  ui.label(span.text, style: span.style)
 }
 
 // Handles the keys that look around and run time.

@@ -1,34 +1,34 @@
 // The readings beside the map, and the line of advice below it. Times count from leaving the Yard,
 // and heights from the ground.
-import extra/tui { Run, Style }
+import extra/tui { Style }
 import ./craft { Craft }
 import ./flight { Flight }
 import ./forecast { Mark, Target }
 import ./job { max_catch_speed, reach }
-import ./show { caution, danger, faint, good, heading, plain }
+import ./show { Span, caution, danger, faint, good, heading, plain }
 import ./sky { planet, yard }
 
 pub const width = 31
 
 const gauge_cells = 14
 
-fn line(text: Str, style: Style = plain) -> Run { Run { text, style } }
+fn line(text: Str, style: Style = plain) -> Span { Span { text, style } }
 
-// One run for each row. The list of events is cut to fit, but always has the flight's end.
-pub fn readings(flight: Flight, cursor: Int, target: Target, rows: Int) -> List<Run> {
+// One span for each row. The list of events is cut to fit, but always has the flight's end.
+pub fn readings(flight: Flight, cursor: Int, target: Target, rows: Int) -> List<Span> {
   sections = [
     fuel(flight),
     flyby(flight),
     at_cursor(flight, cursor),
     closest(flight, cursor, target),
   ].filter(section => not section.is_empty())
-  gap: List<Run> = if rows >= 24 { [line("")] } else { [] }
+  gap: List<Span> = if rows >= 24 { [line("")] } else { [] }
   top = sections.flat_map(section => section + gap) + [line("AHEAD", heading)]
   top + events(flight, cursor, max(rows - top.size, 1))
 }
 
 // Solid cells are fuel that the plan leaves, and shaded ones are fuel that it burns.
-fn fuel(flight: Flight) -> List<Run> {
+fn fuel(flight: Flight) -> List<Span> {
   (now, end) = (flight.state(), flight.outcome())
   budget = max(flight.job.fuel, 1)
   (held, spare) =
@@ -43,7 +43,7 @@ fn fuel(flight: Flight) -> List<Run> {
   [line("FUEL {gauge} {show.kg(now.fuel)}", heading), left]
 }
 
-fn flyby(flight: Flight) -> List<Run> {
+fn flyby(flight: Flight) -> List<Span> {
   (some(moon), some(standing)) = (flight.job.flyby, flight.flyby()) else return []
   verdict = match standing {
     :made => line(" the flyby has been made", good)
@@ -69,7 +69,7 @@ fn orbit_text(craft: Craft) -> Text {
   }
 }
 
-fn at_cursor(flight: Flight, cursor: Int) -> List<Run> {
+fn at_cursor(flight: Flight, cursor: Int) -> List<Span> {
   state = flight.at(cursor)
   burn = if cursor < flight.end() { flight.plan.get(cursor) } else { none }
   craft = if burn is not none { flight.at(cursor + 1).craft } else { state.craft }
@@ -97,7 +97,7 @@ fn describe(flight: Flight, target: Target) -> Text {
   }
 }
 
-fn closest(flight: Flight, cursor: Int, target: Target) -> List<Run> {
+fn closest(flight: Flight, cursor: Int, target: Target) -> List<Span> {
   approach = forecast.closest_approach(flight, target, cursor)
   is_near = approach.distance <= reach
   is_slow = approach.speed <= max_catch_speed
@@ -120,7 +120,7 @@ fn closest(flight: Flight, cursor: Int, target: Target) -> List<Run> {
   ]
 }
 
-fn event_line(flight: Flight, mark: Mark) -> Run {
+fn event_line(flight: Flight, mark: Mark) -> Span {
   (text, style) = match mark.event {
     :burn(burn) => if flight.at(mark.minute + 1).has_run_dry {
       ("burn, out of fuel", danger)
@@ -142,21 +142,24 @@ fn event_line(flight: Flight, mark: Mark) -> Run {
 }
 
 // Scrolls to keep the cursor's event in sight.
-fn events(flight: Flight, cursor: Int, rows: Int) -> List<Run> {
+fn events(flight: Flight, cursor: Int, rows: Int) -> List<Span> {
   (marks, horizon) = (forecast.marks(flight), forecast.horizon(flight, cursor))
   before_end = marks[..marks.size - 1]
   room = min(rows - 1, before_end.size)
   first =
     (before_end.count(mark => mark.minute < cursor) - room / 2).clamp(0, before_end.size - room)
   (before_end[first..first + room] + marks.last_items(1)).map(mark => {
-    run = event_line(flight, mark)
+    span = event_line(flight, mark)
     is_off_map = mark.minute > horizon and mark.event != :end(:crashed)
-    Run { ..run, style: Style { ..run.style, dim: is_off_map, underline: mark.minute == cursor } }
+    Span {
+      ..span,
+      style: Style { ..span.style, dim: is_off_map, underline: mark.minute == cursor },
+    }
   })
 }
 
 // The most pressing thing to know about the plan, or else a hint at what to do next.
-pub fn advice(flight: Flight, cursor: Int, target: Target) -> Run {
+pub fn advice(flight: Flight, cursor: Int, target: Target) -> Span {
   end = flight.outcome()
   when = show.duration(flight.end())
   if end.status == :crashed {

@@ -3,7 +3,7 @@ import ./flight { Plan }
 import ./samples { crashing_plan, sample_job, sample_route }
 
 fn rows_for(plan: Plan, cursor: Int, rows: Int = 20) -> List<Text> {
-  readings(Flight.new(sample_job(), plan), cursor, :derelict(0), rows).map(run => run.text)
+  readings(Flight.new(sample_job(), plan), cursor, :derelict(0), rows).map(span => span.text)
 }
 
 fn advice_for(plan: Plan, cursor: Int, target: Target = :derelict(0)) -> Text {

@@ -1,11 +1,10 @@
 // Shows the route that a contract was certified with. It's a flight of its own, and can't be
 // edited.
 import extra/term_ui as ui
-import extra/tui { Run }
 import ./cockpit { Cockpit }
 import ./contract { Contract }
 import ./flight { Flight }
-import ./show { good }
+import ./show { Span, good }
 import ./widgets { is_typed, key_row }
 
 pub type Replay { flight: Flight, cockpit: Cockpit }
@@ -28,7 +27,7 @@ pub fn Replay.run(edit self) -> Exit? {
   verb = if @flight.is_over() { "Delivered" } else { "This route delivers" }
   spare = show.kg(@flight.outcome().fuel)
   summary = "{verb} at {show.duration(@flight.end())}, with {spare} to spare."
-  @cockpit.draw_notice_or(Run { text: summary, style: good })
+  @cockpit.draw_notice_or(Span { text: summary, style: good })
   key_row([
     ("Space", "pause"),
     ("< >", "speed"),

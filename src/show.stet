@@ -3,6 +3,9 @@ import extra/tui { Color, Style }
 import ./job { Job }
 import ./sky { Body, Orbit, minutes_per_day }
 
+// A piece of text in one style. The library calls it a Run, but here a run is the simulator's.
+pub type Span = tui.Run
+
 pub const plain = Style {}
 pub const faint = Style { dim: true }
 pub const heading = Style { bold: true }

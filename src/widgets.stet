@@ -1,7 +1,7 @@
 // The pieces that the screens share.
 import extra/term_ui as ui
-import extra/tui { Run, Style }
-import ./show { faint, heading, plain }
+import extra/tui { Style }
+import ./show { Span, faint, heading, plain }
 
 // Whether any of these keys was pressed.
 pub fn is_typed(keys: Str) -> Bool { keys.chars.any(key => ui.is_pressed(:char(key))) }
@@ -21,11 +21,11 @@ pub fn bar(title: Str, status: Str) {
 
 // A row of keys, each with what it does.
 pub fn key_row(keys: [(Str, Str)]) {
-  runs = keys.flat_map(((key, action)) => [
-    Run { text: key, style: heading },
-    Run { text: " {action}  ", style: faint },
+  spans = keys.flat_map(((key, action)) => [
+    Span { text: key, style: heading },
+    Span { text: " {action}  ", style: faint },
   ])
-  ui.canvas(height: :fixed(1), (edit frame) => frame.put_row(0, 0, runs))
+  ui.canvas(height: :fixed(1), (edit frame) => frame.put_row(0, 0, spans))
 }
 
 const name_width = 24
