@@ -1,11 +1,13 @@
 // The whole state of the program, and the moves between its screens.
 import extra/term_ui as ui
 import ./archive { Archive }
-import ./career { Career, Mission, rescue_fee }
+import ./books { rescue_fee }
+import ./career { Career }
 import ./cockpit { Cockpit, WayOut }
 import ./debrief
 import ./help
 import ./logbook { newest }
+import ./mission { Mission }
 import ./office { Office }
 import ./question
 import ./replay { Replay }

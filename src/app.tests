@@ -1,5 +1,5 @@
 import sim
-import ./career { Books }
+import ./books { Books }
 import ./craft { Burn }
 import ./flight { Plan }
 import ./games { game, game_with_plan, new_game, osprey }

@@ -1,5 +1,5 @@
 import sim
-import ./career { Books }
+import ./books { Books }
 import ./contract { Contract }
 import ./games { game, new_game }
 import ./job { Derelict }

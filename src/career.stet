@@ -1,154 +1,15 @@
-// The player's money, tug, current job and past ones.
+// All that's kept of a player's game: the books, the current job, the past ones and any run. Only
+// the methods here and in practice.stet can change it.
 part practice
 
-import json { Json }
 import ./board { Board }
-import ./contract { Contract, Credits, max_credits }
+import ./books { Books, credits_per_kg, is_interest }
+import ./contract { Contract, Credits }
 import ./flight { Flight, Plan }
 import ./logbook { Entry, Logbook, Run, max_entries, newest }
-import ./sky { Time, max_time, minutes_per_day }
-import ./tug { Tug }
-
-pub const loan = 60_000
-const first_cash = 1000
-
-pub const credits_per_kg = 1
-
-// Each day costs a 500th of what's owed. It's charged on no more than the loan, so that a run of
-// bad luck can't snowball.
-const interest_days = 500
-
-pub const rescue_fee = 500
-pub const repair_fee = 2500
-
-const max_deliveries = 1_000_000_000_000
-type Count = Int where 0 <= it <= max_deliveries
-
-// Where a career stands between jobs.
-pub data Books {
-  seed: Int,
-  clock: Time = 0,
-  cash: Credits = first_cash,
-  debt: Credits = loan,
-  tug: Tug = Tug {},
-  deliveries: Count = 0,
-}
-
-pub Books is Json
-
-pub fn Books.worth(self) -> Int { @cash - @debt }
-
-pub fn Books.daily_interest(self) -> Credits { @interest(minutes_per_day) }
-
-// A 500th a day of the debt or the loan, whichever is less, rounded up to a whole credit.
-pub spec fn is_interest(amount: Int, debt: Int, minutes: Int) -> Bool {
-  (amount - 1) * 500 * 24 * 60 < min(debt, loan) * minutes <= amount * 500 * 24 * 60
-}
-
-fn Books.interest(self, minutes: Size) -> Credits {
-  (min(@debt, loan) * minutes).ceil_div(interest_days * minutes_per_day)
-}
-
-// What cash can't cover joins the debt.
-fn Books.add(edit self, amount: Int) {
-  claim @worth() == old @worth() + amount
-
-  balance = @cash + amount
-  (@cash, @debt) = (max(balance, 0), @debt + max(-balance, 0))
-}
-
-pub table Limit | title: Str {
-  calendar      | "the calendar"
-  cash          | "your cash"
-  debt          | "your debt"
-  deliveries    | "your deliveries"
-}
-
-// The limit that these minutes would pass, with their interest and this bill.
-fn Books.limit_on_spending(self, minutes: Size, bill: Size) -> Limit? {
-  if @clock + minutes > max_time { return :calendar }
-  if bill + @interest(minutes) - @worth() > max_credits { :debt } else { none }
-}
-
-pub fn Books.limit_on_waiting(self) -> Limit? { @limit_on_spending(minutes_per_day, 0) }
-
-// The limit that this job could pass, at its best or its worst. It's refused before it's signed,
-// since afterward it has to be settled.
-pub fn Books.limit_on_signing(self, contract: Contract) -> Limit? {
-  if @deliveries == max_deliveries { return :deliveries }
-  if @cash + contract.pay.fee + contract.pay.bonus > max_credits { return :cash }
-  @limit_on_spending(contract.job.deadline, contract.job.fuel * credits_per_kg + repair_fee)
-}
-
-// A contract that the player has signed, and their flight of it.
-pub data Mission { contract: Contract, flight: Flight, is_given_up: Bool = false }
-
-pub fn Mission.is_over(self) -> Bool { @is_given_up or @flight.is_over() }
-
-// What a mission comes to, if it ends now.
-pub data Statement {
-  fee: Credits,
-  bonus: Credits,
-  fuel: Credits,
-  penalty: Credits,
-  interest: Credits,
-}
-
-pub fn Statement.total(self) -> Int { @fee + @bonus - @fuel - @penalty - @interest }
-
-pub fn Mission.is_delivered(self) -> Bool { @flight.state().status == :delivered }
-
-pub fn Mission.statement(self, books: Books) -> Statement {
-  claim result.fee == if @flight.state().status == :delivered { @contract.pay.fee } else { 0 }
-  claim if @flight.state().status != :delivered { result.total() < 0 }
-
-  // It's all for what has happened so far, and never for what's only planned.
-  spec so_far = @flight.path.value[@flight.now]
-  claim result.bonus
-    == if so_far.status == :delivered and so_far.has_flown_by { @contract.pay.bonus } else { 0 }
-  claim result.fuel == (@flight.job.fuel - so_far.fuel) * credits_per_kg
-  claim result.penalty
-    == if so_far.status == :delivered {
-      0
-    } else if so_far.status == :crashed {
-      repair_fee
-    } else {
-      rescue_fee
-    }
-
-  claim is_interest(result.interest, books.debt, @flight.now)
-
-  // A player who never left pays to be fetched, and for nothing else.
-  claim if @flight.now == 0 { result.total() == -rescue_fee }
-
-  state = @flight.state()
-  is_paid = @is_delivered()
-  Statement {
-    fee: if is_paid { @contract.pay.fee } else { 0 },
-    bonus: if is_paid and state.has_flown_by { @contract.pay.bonus } else { 0 },
-    fuel: (@flight.job.fuel - state.fuel) * credits_per_kg,
-    penalty: match state.status {
-      :delivered => 0
-      :crashed => repair_fee
-      :overdue | :under_way => rescue_fee
-    },
-    interest: books.interest(@flight.now),
-  }
-}
-
-// Whatever is said of the flyby at any minute comes true, if that plan is flown to delivery.
-pub proof fn the_bonus_is_as_foretold(earlier: Flight, ended: Mission, books: Books) {
-  require identical(earlier.job, ended.flight.job), identical(earlier.plan, ended.flight.plan)
-  require ended.is_delivered()
-
-  claim if earlier.flyby() is some(flyby) {
-    ended.statement(books).bonus == if flyby == :missed { 0 } else { ended.contract.pay.bonus }
-  }
-
-  flight.the_job_and_the_plan_decide_the_path(earlier, ended.flight)
-  flight.a_flyby_counts_from_its_first_minute_on(earlier, earlier.now)
-  flight.a_flyby_counts_from_its_first_minute_on(earlier, earlier.end())
-}
+import ./mission { Mission }
+import ./shop { Part, Refusal, upgrade }
+import ./sky { minutes_per_day }
 
 pub type Career {
   pub readonly books: Books,
@@ -316,26 +177,9 @@ pub fn Career.settle(edit self) {
   }
 
   ended = @mission.take() else panic("only a mission can be settled")
-  total = @books.close(ended)
+  total = ended.book(edit @books)
   @logbook.truncate(max_entries - 1)
   @logbook.insert(newest, Frozen.of(Entry.new(ended.contract, ended.flight, total)))
-}
-
-// Books the mission, and returns its statement's total.
-fn Books.close(edit self, ended: Mission) -> Int {
-  proved require identical(ended.flight.job, ended.contract.job)
-  proved require @limit_on_signing(ended.contract) is none
-
-  // However a job ends, no number passes its limit.
-  claim never panics
-
-  total = ended.statement(self).total()
-  @add(total)
-
-  // If no time went by, the same board would be posted again.
-  @clock += max(ended.flight.now, 1)
-  if ended.is_delivered() { @deliveries += 1 }
-  total
 }
 
 // Lets a day go by, which brings other offers.
@@ -369,33 +213,6 @@ pub fn Career.repay(edit self, most: Credits) {
   amount = min(most, min(@books.cash, @books.debt))
   @books.cash -= amount
   @books.debt -= amount
-}
-
-pub type Part = engine | tank
-pub type Refusal = has_the_best | too_dear
-
-// The tug with the next better part, and that part's price.
-pub fn upgrade(tug: Tug, part: Part) -> (Tug, Credits)? {
-  claim (result is none) == match part {
-    :engine => tug.engine == :comet
-    :tank => tug.tank == :reservoir
-  }
-
-  claim if result is some((better, price)) {
-    match part {
-      :engine => Int(better.engine) == Int(tug.engine) + 1
-        and better.tank == tug.tank
-        and price == better.engine.price
-      :tank => Int(better.tank) == Int(tug.tank) + 1
-        and better.engine == tug.engine
-        and price == better.tank.price
-    }
-  }
-
-  match part {
-    :engine => tug.engine.next().map(engine => (Tug { ..tug, engine }, engine.price))
-    :tank => tug.tank.next().map(tank => (Tug { ..tug, tank }, tank.price))
-  }
 }
 
 pub fn Career.buy(edit self, part: Part) {

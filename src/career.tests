@@ -1,9 +1,12 @@
+import ./books { repair_fee, rescue_fee }
 import ./craft { Burn }
 import ./logbook { Ending, Record }
+import ./mission { Statement }
 import ./samples {
   crashing_plan, first_slingshot_books, sample_career, sample_route, settled_career, sexton_career,
   sexton_direct, sexton_slingshot,
 }
+import ./tug { Tug }
 
 // Flies a plan for this long, and settles up.
 fn settled(plan: Plan, minutes: Size) -> (Statement, Books) {
@@ -61,12 +64,6 @@ test "a flyby's bonus is paid on delivery" {
   expect career.mission.map(current => current.statement(career.books).bonus) == 0
   career.fly(1)
   expect career.mission.map(current => current.statement(career.books).bonus) == 4000
-}
-
-test "interest follows the debt, up to the size of the loan" {
-  expect Books { seed: 0, debt: 0 }.daily_interest() == 0
-  expect Books { seed: 0, debt: 30_000 }.daily_interest() == 60
-  expect Books { seed: 0, debt: 900_000 }.daily_interest() == 120
 }
 
 test "parts are bought with cash, and make the old offers void" {

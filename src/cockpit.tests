@@ -1,4 +1,5 @@
-import ./career { Books, Career }
+import ./books { Books }
+import ./career { Career }
 import ./craft { Burn }
 import ./games { game, game_with_plan, osprey }
 import ./keyboard { down, right, up }

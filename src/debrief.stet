@@ -1,6 +1,7 @@
 // The screen after a mission: how it ended, and what it comes to.
 import extra/term_ui as ui
-import ./career { Books, Mission }
+import ./books { Books }
+import ./mission { Mission }
 import ./show { danger, good, heading }
 import ./widgets
 

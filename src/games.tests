@@ -2,7 +2,8 @@
 import extra/term_ui as ui
 import extra/tui { Frame }
 import ./app { App }
-import ./career { Books, Career }
+import ./books { Books }
+import ./career { Career }
 import ./flight { Flight, Plan }
 import ./samples { sample_career, settled_career }
 import ./save

@@ -1,6 +1,6 @@
 // The j key, on every screen of the whole game.
 import sim
-import ./career { Books }
+import ./books { Books }
 import ./craft { Burn }
 import ./flight { Plan }
 import ./games { game, game_with_plan, job_or_run, osprey }

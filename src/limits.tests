@@ -1,6 +1,7 @@
 // Careers whose numbers are at their limits, in the whole game.
 import sim
-import ./career { Books, Career }
+import ./books { Books }
+import ./career { Career }
 import ./games { Game, game, new_game }
 import ./samples { sample_career }
 import ./save

@@ -9,7 +9,8 @@ import settings
 import terminal
 import extra/term_ui as ui
 import ./app { App }
-import ./career { Books, Career }
+import ./books { Books }
+import ./career { Career }
 import ./save
 import ./show
 

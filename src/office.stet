@@ -1,10 +1,12 @@
 // The screen between jobs: the board of contracts, the parts shop and the loan.
 import extra/term_ui as ui
 import ./board { Board, Offer }
-import ./career { Books, Career, Part, credits_per_kg, rescue_fee }
+import ./books { Books, credits_per_kg, rescue_fee }
+import ./career { Career }
 import ./chart
 import ./contract { Contract, Credits, Pay }
 import ./question { ask }
+import ./shop { Part }
 import ./show { caution, faint, good, heading }
 import ./widgets
 

@@ -1,6 +1,7 @@
 // Jobs that the tests share, and ways to do them that were worked out by hand.
 import ./board { Kind }
-import ./career { Books, Career }
+import ./books { Books }
+import ./career { Career }
 import ./contract { Contract, Pay }
 import ./craft { Burn }
 import ./job { Derelict, Job }

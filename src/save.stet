@@ -1,7 +1,8 @@
 // The saved form of a career. A flight is saved as its burns and its minute, and flown again when
 // it's read, so a file can't put the tug anywhere that it couldn't be. So is each logged route.
 import json { Json }
-import ./career { Books, Career }
+import ./books { Books }
+import ./career { Career }
 import ./contract { Contract, Pay }
 import ./flight { Flight, Plan }
 import ./job { Job }

@@ -1,4 +1,4 @@
-import ./career { Books }
+import ./books { Books }
 import ./craft { Burn }
 import ./flight { Plan }
 import ./games { Game, game, new_game }
