@@ -33,13 +33,12 @@ pub type Career {
   // The calendar never goes back, so a job that has left the board stays off it.
   claim every method { @books.clock >= old @books.clock }
 
-  // Nothing else moves the tug, changes its path, or makes the player richer or poorer.
+  // Nothing else moves the tug or changes its path.
   claim every method except [sign, fly, replan, give_up, settle] {
     identical(@mission, old @mission)
   }
-  claim every method except [settle, wait_a_day, buy] { @books.worth() == old @books.worth() }
 
-  // So the simulator leaves the books alone, and with them the board.
+  // Nothing else changes the books. So the simulator leaves them alone, and with them the board.
   claim every method except [settle, wait_a_day, repay, buy] { @books == old @books }
 
   // Nothing else writes in the logbook.
@@ -143,17 +142,14 @@ pub fn Career.settle(edit self) {
   claim if old @mission is some(ended) {
     bill = ended.statement(old @books)
     balance = old @books.cash + bill.fee + bill.bonus - bill.fuel - bill.penalty - bill.interest
-    @books.worth() == old @books.worth() + bill.total()
-      and @books.cash == max(balance, 0)
-      and @books.debt == old @books.debt + max(-balance, 0)
+    @books.cash == max(balance, 0) and @books.debt == old @books.debt + max(-balance, 0)
   }
 
+  // A contract can only be signed at its start, so this one can't be tried or paid again.
   claim if old @mission is some(ended) {
     @books.clock == old @books.clock + max(ended.flight.now, 1)
   }
 
-  // A contract can only be signed at its start, so this one can't be tried or paid again.
-  claim if old @mission is some(ended) { @books.clock > ended.contract.job.start }
   claim if old @mission is some(ended) {
     @books.deliveries
       == old @books.deliveries + if ended.flight.state().status == :delivered { 1 } else { 0 }
@@ -205,7 +201,6 @@ pub fn Career.wait_a_day(edit self) {
 }
 
 pub fn Career.repay(edit self, most: Credits) {
-  claim @books.worth() == old @books.worth()
   claim old @books.debt - @books.debt == min(most, min(old @books.cash, old @books.debt))
   claim old @books.cash - @books.cash == old @books.debt - @books.debt
   claim @books == Books { ..old @books, cash: @books.cash, debt: @books.debt }

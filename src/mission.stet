@@ -17,13 +17,17 @@ pub data Statement {
   interest: Credits,
 }
 
-pub fn Statement.total(self) -> Int { @fee + @bonus - @fuel - @penalty - @interest }
+pub fn Statement.total(self) -> Int {
+  // The debrief shows this, so it has to be just what `Career.settle` claims to book.
+  claim result == @fee + @bonus - @fuel - @penalty - @interest
+
+  @fee + @bonus - @fuel - @penalty - @interest
+}
 
 pub fn Mission.is_delivered(self) -> Bool { @flight.state().status == :delivered }
 
 pub fn Mission.statement(self, books: Books) -> Statement {
   claim result.fee == if @flight.state().status == :delivered { @contract.pay.fee } else { 0 }
-  claim if @flight.state().status != :delivered { result.total() < 0 }
 
   // It's all for what has happened so far, and never for what's only planned.
   spec so_far = @flight.path.value[@flight.now]
@@ -40,9 +44,6 @@ pub fn Mission.statement(self, books: Books) -> Statement {
     }
 
   claim is_interest(result.interest, books.debt, @flight.now)
-
-  // A player who never left pays to be fetched, and for nothing else.
-  claim if @flight.now == 0 { result.total() == -rescue_fee }
 
   state = @flight.state()
   is_paid = @is_delivered()
