@@ -6,7 +6,7 @@ import ./job { Derelict }
 import ./keyboard { backspace, down, escape, up }
 import ./logbook { Record }
 import ./samples { crashing_plan, sample_career, sample_route, settled_career }
-import ./save
+import ./save_format
 
 const mid_job: [u8] = embed "golden/mid_job.json"
 
@@ -82,7 +82,7 @@ test "the board's selection outlasts a run in the simulator" {
 }
 
 test "l and f do nothing in the cockpit of an old save's job, which is then the only entry" {
-  var playing = game(save.decode(mid_job))
+  var playing = game(save_format.decode(mid_job))
   before = playing.press("")
   expect before.contains("now 3d 14h57")
   expect playing.press("l") == before and playing.press("f") == before

@@ -5,7 +5,7 @@ import ./flight { Plan }
 import ./games { game, job_or_run, osprey }
 import ./keyboard { backspace, escape, right }
 import ./samples { crashing_plan, sample_career }
-import ./save
+import ./save_format
 import ./screens { amounts_on, dialog_on }
 
 const question = "The job will be lost."
@@ -66,8 +66,9 @@ test "n or Esc changes nothing, and a yes to the deadline holds only until time 
 // The career as it opens at this minute of this plan, once its save has been given this deadline.
 fn with_deadline(career: Career, deadline: Int, plan: Plan, minute: Size) -> Career {
   signed = career.mission?.contract.job.deadline else panic("it has a job")
-  var changed =
-    save.decode(save.encode(career).replace("\"deadline\":{signed}", "\"deadline\":{deadline}"))
+  var changed = save_format.decode(
+    save_format.encode(career).replace("\"deadline\":{signed}", "\"deadline\":{deadline}")
+  )
   changed.replan(plan)
   changed.fly(minute)
   changed

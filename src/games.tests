@@ -6,7 +6,7 @@ import ./books { Books }
 import ./career { Career }
 import ./flight { Flight, Plan }
 import ./samples { sample_career, settled_career }
-import ./save
+import ./save_format
 import ./screens { rows_on }
 
 pub data Game { app: App, session: ui.Session }
@@ -77,4 +77,4 @@ pub fn Game.fly(edit self, keys: Str) -> Text {
 }
 
 // The same game, after quitting and starting again.
-pub fn Game.restarted(self) -> Game { game(save.decode(save.encode(@app.career))) }
+pub fn Game.restarted(self) -> Game { game(save_format.decode(save_format.encode(@app.career))) }

@@ -4,7 +4,7 @@ import ./books { Books }
 import ./career { Career }
 import ./games { Game, game, new_game }
 import ./samples { sample_career }
-import ./save
+import ./save_format
 
 const last_minute = 1_000_000_000_000
 const most_credits = 1_000_000_000_000_000
@@ -86,7 +86,9 @@ test "a save whose job was signed with no room to settle it is refused" {
     (`"cash":1000`, "\"cash\":{most_credits}"),
     (`"deliveries":0`, "\"deliveries\":{most_deliveries}"),
   )
-  expect save.decode(save.encode(sample_career()).replace(from, to)) fails save.ImpossibleMission {}
+  expect save_format.decode(
+    save_format.encode(sample_career()).replace(from, to)
+  ) fails save_format.ImpossibleCareer {}
 }
 
 type Step = wait | repay | buy | give_up | deliver

@@ -11,7 +11,7 @@ import extra/term_ui as ui
 import ./app { App }
 import ./books { Books }
 import ./career { Career }
-import ./save
+import ./save_format
 import ./show
 
 // Salvage Among the Moons: catch derelict satellites, and tow them home on barely enough fuel.
@@ -80,11 +80,13 @@ fn CareerFile.load(edit self) -> Career? {
   }
 
   claim if succeeds and result is some(career) {
-    io.read(@path, _) returned _ and last save.decode returned found and identical(found, career)
+    io.read(@path, _) returned _
+      and last save_format.decode returned found
+      and identical(found, career)
   }
 
   @own = io.read(@path) catch io.Error { reason: :missing, .. } { return none }
-  save.decode(@own) catch e {
+  save_format.decode(@own) catch e {
     fail Failure {
       message: "can't read the career in {@path.display()}, so it's been left alone: {e}",
     }
@@ -115,7 +117,7 @@ fn CareerFile.look(edit self) -> Snapshot {
 fn CareerFile.save(edit self, career: Career) {
   // It succeeds only if it has just written this career to the file, or has just found it there.
   claim if succeeds {
-    wanted = save.encode(career)
+    wanted = save_format.encode(career)
     (any Snapshot.replace_if_unchanged(_, path, written, _) returned _ {
       path == @path and written == wanted.bytes
     })
@@ -133,7 +135,7 @@ fn CareerFile.save(edit self, career: Career) {
       }
   }
 
-  bytes = save.encode(career).into_bytes()
+  bytes = save_format.encode(career).into_bytes()
   seen = @look()
   if @is_synced and seen.bytes == bytes { return }
 
@@ -182,7 +184,7 @@ fn play(options: Options) -> ui.Ending {
   if received is some(signal) { Signals.exit_with_signal(signal) }
 
   state.file.save(state.app.career) catch e {
-    Console.print(save.encode(state.app.career))
+    Console.print(save_format.encode(state.app.career))
     fail Failure { message: "can't save the career, so it's printed above: {e}" }
   }
 

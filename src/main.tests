@@ -175,12 +175,12 @@ test "a seed is only for a new career" with scenarios {
 
     again = start_command("game --seed 2", has_terminal: true)
     expect becomes_true(3s, () => screen(again) == before) and before.contains("Osprey 3")
-    expect quit(again) == 0 and save.decode(read_file(file) else "").books.seed == 1
+    expect quit(again) == 0 and save_format.decode(read_file(file) else "").books.seed == 1
   })
 }
 
 test "a career that's cut short, impossible or from a later version is left alone" with scenarios {
-  whole = save.encode(samples.sample_career())
+  whole = save_format.encode(samples.sample_career())
   damaged = each(
     "",
     copy whole[..whole.size / 2],
@@ -266,12 +266,12 @@ test "whatever failed before, a save that succeeds leaves this career on the dis
     (Fs.failing_changes, is_saved) = ([passing], true)
     kept.save(career) catch _ { is_saved = false }
     expect is_saved or passing < max_changes
-    if is_saved { expect io.read_text(file) == save.encode(career) }
+    if is_saved { expect io.read_text(file) == save_format.encode(career) }
   }
 
   Fs.failing_changes = []
   Disk.restart(0)  // The power fails, and all that wasn't synced is lost.
-  if is_saved { expect io.read_text(file) == save.encode(career) }
+  if is_saved { expect io.read_text(file) == save_format.encode(career) }
 }
 
 // A new career, once it has repaid 1,000 cr and had time to save that.
@@ -284,7 +284,7 @@ fn start_and_repay() -> HostProcess {
 
 const repaid = Books { seed: 1, cash: 0, debt: 59_000 }
 
-fn text_of(books: Books) -> Text { save.encode(Career.new(books)) }
+fn text_of(books: Books) -> Text { save_format.encode(Career.new(books)) }
 
 fn has_printed(game: HostProcess, books: Books) -> Bool {
   game.terminal_output().contains(text_of(books).trim())
@@ -419,12 +419,12 @@ test "whatever happens to the file, a save keeps what isn't its own, and else wr
 ) with Fs, Disk, FileInfo, FileControl = FakeDisk.new() {
   io.make_folders("game")
   var career = Career.new(Books { seed: 1 }), last_written = List<u8>()
-  var kept = CareerFile { path: file }, backups: List<Text> = [save.encode(career)]
+  var kept = CareerFile { path: file }, backups: List<Text> = [save_format.encode(career)]
   for event in events + [:save] {
     match event {
       :repay => {
         career.repay(1)
-        backups.insert(0, save.encode(career))
+        backups.insert(0, save_format.encode(career))
       }
       :empty => io.save(file, "")
       :delete => io.remove(file)

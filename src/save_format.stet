@@ -1,5 +1,6 @@
-// The saved form of a career. A flight is saved as its burns and its minute, and flown again when
-// it's read, so a file can't put the tug anywhere that it couldn't be. So is each logged route.
+// Turns a career into JSON and back. A flight is saved as its burns and its minute, and flown again
+// when it's read, so a file can't put the tug anywhere that it couldn't be. So is each logged
+// route.
 import json { Json }
 import ./books { Books }
 import ./career { Career }
@@ -20,9 +21,11 @@ Saved is Json {
   omits_defaults = true
 }
 
-pub data ImpossibleMission {}
+// The JSON is well formed, but no play could have led to it: a route doesn't do its job, a flight
+// is past its end, a run has no entry, or the career couldn't have signed for its job.
+pub data ImpossibleCareer {}
 
-ImpossibleMission is Shown {
+ImpossibleCareer is Shown {
   fn text(self) -> LogLine { "it has a job that couldn't have been signed and flown" }
 }
 
@@ -162,7 +165,7 @@ fn read_logbook(saved: SavedLogbook) -> Logbook {
 
   var entries = List<Frozen<Entry>>()
   for entry in saved {
-    contract = Contract.certify(entry.job, entry.route, entry.pay) else fail ImpossibleMission {}
+    contract = Contract.certify(entry.job, entry.route, entry.pay) else fail ImpossibleCareer {}
     entries.push(Frozen.of(Entry {
       contract,
       plan: entry.plan,
@@ -180,7 +183,7 @@ fn SavedRun.run(self, entries: Logbook) -> Run {
     if @describes(original) and original.belongs_to(entries) { succeeds }
   }
 
-  logged = entries.get(@entry) else fail ImpossibleMission {}
+  logged = entries.get(@entry) else fail ImpossibleCareer {}
   var again = Flight.new(logged.contract.job, @plan)
   prove every original: Run {
     if @describes(original) and original.belongs_to(entries) {
@@ -193,7 +196,7 @@ fn SavedRun.run(self, entries: Logbook) -> Run {
   }
 
   again.fly(@now)
-  if again.now != @now { fail ImpossibleMission {} }
+  if again.now != @now { fail ImpossibleCareer {} }
   Run { entry: @entry, flight: again, is_taken_over: @is_taken_over, is_new_best: @is_new_best }
 }
 
@@ -206,9 +209,8 @@ fn Saved.career(self) -> Career {
   run: Run? = if @run is some(saved) { saved.run(entries) } else { none }
   var career = Career.new(@books, entries, run)
   if @mission is some(mission) {
-    signed = Contract.certify(mission.job, mission.route, mission.pay)
-      else fail ImpossibleMission {}
-    if not career.can_sign(signed) { fail ImpossibleMission {} }
+    signed = Contract.certify(mission.job, mission.route, mission.pay) else fail ImpossibleCareer {}
+    if not career.can_sign(signed) { fail ImpossibleCareer {} }
     career.sign(signed)
     career.replan(mission.plan)
     prove every original: Career {
@@ -223,7 +225,7 @@ fn Saved.career(self) -> Career {
 
     career.fly(mission.now)
     if mission.is_given_up { career.give_up() }
-    if career.mission?.flight.now != mission.now { fail ImpossibleMission {} }
+    if career.mission?.flight.now != mission.now { fail ImpossibleCareer {} }
   }
 
   prove every original: Career {

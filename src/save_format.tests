@@ -78,7 +78,7 @@ test "an old save has an empty logbook, until its job is settled" {
 
 test "an entry whose route doesn't do its job is refused" {
   saved = encode(settled_career(sample_route(), 0))
-  expect decode(saved.replace(`"fuel":1400`, `"fuel":900`)) fails ImpossibleMission {}
+  expect decode(saved.replace(`"fuel":1400`, `"fuel":900`)) fails ImpossibleCareer {}
 }
 
 test "a run that has no entry, is past its end or is beside a real job is refused" {
@@ -91,13 +91,13 @@ test "a run that has no entry, is past its end or is beside a real job is refuse
     saved.replace(`"now":0`, `"now":3001`),
     json.encode(Saved { ..Saved.of(working), run: Saved.of(career).run }),
   )
-  expect decode(damaged) fails ImpossibleMission {}
+  expect decode(damaged) fails ImpossibleCareer {}
 }
 
 test "a job that couldn't be signed or flown is refused" {
   (from, to) =
     each((`"fuel":1400`, `"fuel":900`), (`"clock":0`, `"clock":1`), (`"now":0`, `"now":3001`))
-  expect decode(encode(sample_career()).replace(from, to)) fails ImpossibleMission {}
+  expect decode(encode(sample_career()).replace(from, to)) fails ImpossibleCareer {}
 }
 
 test "a file with a field from a later version is refused, so that saving can't drop it" {
