@@ -1,6 +1,7 @@
 // salvage [FOLDER]
 //
-// Runs the game on the terminal until the player quits, and keeps the career in FOLDER.
+// Runs the game on the terminal until the player quits. The career is kept in FOLDER, by
+// career_file.stet, which is asked to save it every second and at the end.
 import cli
 import file_changes { Snapshot }
 import io
@@ -11,6 +12,7 @@ import extra/term_ui as ui
 import ./app { App }
 import ./books { Books }
 import ./career { Career }
+import ./career_file { CareerFile, claim_folder }
 import ./save_format
 import ./show
 
@@ -37,22 +39,6 @@ claim never uses Snapshot.replace_if_unchanged except [CareerFile.save]
 
 type Failure { message: LogLine }
 
-type CareerFile {
-  path: Path,
-  // What this game last read or wrote.
-  own: List<u8> = [],
-  // What a failed save may have left in the file, until the game has looked.
-  attempted: List<u8>? = none,
-  // The last write succeeded, so it would outlast a power cut.
-  is_synced: Bool = false,
-}
-
-data ChangedByAnother {}
-
-ChangedByAnother is Shown {
-  fn text(self) -> LogLine { "something else changed the file, so it's been left alone" }
-}
-
 // `warning` says why the last save failed.
 type State { app: App, file: CareerFile, warning: Text = "" }
 
@@ -61,91 +47,6 @@ fn choose_folder(options: Options) -> Path {
     else settings.path("XDG_DATA_HOME/salvage")
     else settings.path("HOME/.local/share/salvage")
     else fail settings.invalid("HOME", "it isn't set, so name a folder for the career")
-}
-
-// Two games on one career would each undo the other's work.
-fn claim_folder(folder: Path) -> io.Lock {
-  claim if succeeds { io.lock(_, _, false) returned _ }  // The lock isn't a shared one.
-
-  io.make_folders(folder)
-  io.lock("{folder}/", 0s) catch io.Error { reason: :busy, .. } {
-    fail Failure { message: "this career is already open in another window" }
-  }
-}
-
-fn CareerFile.load(edit self) -> Career? {
-  // Only a file that isn't there counts as no career.
-  claim if succeeds and result is none {
-    io.read(@path, _) failed io.Error { reason: :missing, .. }
-  }
-
-  claim if succeeds and result is some(career) {
-    io.read(@path, _) returned _
-      and last save_format.decode returned found
-      and identical(found, career)
-  }
-
-  @own = io.read(@path) catch io.Error { reason: :missing, .. } { return none }
-  save_format.decode(@own) catch e {
-    fail Failure {
-      message: "can't read the career in {@path.display()}, so it's been left alone: {e}",
-    }
-  }
-}
-
-// Reads the file, and fails if it holds anything that isn't this game's.
-fn CareerFile.look(edit self) -> Snapshot {
-  // Reading a pipe would freeze the game.
-  if io.stat(@path) is some(found) and found.kind != :file { fail ChangedByAnother {} }
-
-  seen = file_changes.snapshot(
-    @path,
-    max(@own.size, @attempted?.size else 0),
-  ) catch io.Error { reason: :too_large, .. } {
-    fail ChangedByAnother {}
-  }
-
-  if seen.bytes is some(found) and not found.is_empty() {
-    if found != @own and found != @attempted { fail ChangedByAnother {} }
-    @own = found
-  }
-
-  @attempted = none
-  seen
-}
-
-fn CareerFile.save(edit self, career: Career) {
-  // It succeeds only if it has just written this career to the file, or has just found it there.
-  claim if succeeds {
-    wanted = save_format.encode(career)
-    (any Snapshot.replace_if_unchanged(_, path, written, _) returned _ {
-      path == @path and written == wanted.bytes
-    })
-      or (any file_changes.snapshot(path, _) returned held {
-        path == @path and held.bytes is some(found) and found == wanted.bytes
-      })
-  }
-
-  // It replaces only what it has just read, and only if that's nothing or is this game's.
-  claim before Snapshot.replace_if_unchanged(replaced, path, _, _) {
-    last file_changes.snapshot(path, _) returned held
-      and held.bytes == replaced.bytes
-      and if held.bytes is some(found) {
-        found.is_empty() or found == old @own or found == old @attempted
-      }
-  }
-
-  bytes = save_format.encode(career).into_bytes()
-  seen = @look()
-  if @is_synced and seen.bytes == bytes { return }
-
-  (@attempted, @is_synced) = (bytes, false)
-  seen.replace_if_unchanged(@path, bytes) catch e {
-    _ = @look()  // A save that fails may still have replaced the file.
-    fail e
-  }
-
-  (@own, @attempted, @is_synced) = (bytes, none, true)
 }
 
 // Play goes on if a save fails, with a warning, and the save is tried again.
@@ -166,7 +67,7 @@ fn play(options: Options) -> ui.Ending {
 
   folder = choose_folder(options)
   _lock = claim_folder(folder)
-  var file = CareerFile { path: "{folder}/career.json" }
+  var file = CareerFile.new(folder)
   career = file.load() else Career.new(Books { seed: options.seed else Random.below(1 << 32) })
   var state = State { app: App.new(career), file }
   (ending, received) = terminal.full_screen(time_to_stop, screen => with ScreenIo = screen.io() {
@@ -191,11 +92,12 @@ fn play(options: Options) -> ui.Ending {
   ending
 }
 
-fn main() -> u8 {
+pub fn main() -> u8 {
   options = cli.read<Options>("salvage") catch e { return cli.report(e) }
   ending = play(options) catch e {
     return match e {
       Failure(failure) => io.report(1, "salvage: {failure.message}")
+      career_file.CantOpen(refusal) => io.report(1, "salvage: {refusal.message}")
       io.Error(error) => io.report(1, "salvage: {error}")
       settings.Invalid(error) => io.report(2, "salvage: {error}")
     }
