@@ -29,8 +29,8 @@ pub type Cockpit {
   pub readonly throttle: Throttle = Throttle.new(),
   camera: Camera = Camera.new(),
   notice: Notice? = none,
-  // The other question, about a crash or the deadline, is part of the throttle's mode. That's where
-  // its yes is kept to one path and one start of time.
+  // The question that g asks is open. The one about a crash or the deadline is kept in the
+  // throttle's mode instead, since its yes has to hold for one path, and only until time stops.
   is_asking_to_leave: Bool = false,
 }
   // A jump that's waiting for a yes can't be left beyond the cursor.
